@@ -1,0 +1,65 @@
+// Exact plane geometry, in whole millimetres. x runs to the right, and y from the front of the
+// church to the back.
+
+pub data Point { x: Int, y: Int }
+
+// A straight line between two points, which may be the same point.
+pub data Edge { from: Point, to: Point }
+
+pub data Rect { left: Int, right: Int, front: Int, back: Int }
+
+pub fn Rect.width(self) -> Int { @right - @left }
+
+pub fn Rect.grown(self, margin: Int) -> Rect {
+  Rect {
+    left: @left - margin,
+    right: @right + margin,
+    front: @front - margin,
+    back: @back + margin,
+  }
+}
+
+// Rectangles that only touch don't overlap.
+pub fn Rect.overlaps(self, other: Rect) -> Bool {
+  @left < other.right and other.left < @right and @front < other.back and other.front < @back
+}
+
+// Whether the whole edge is at least `distance` from the rectangle. At a distance of 0 it may
+// touch the rectangle, but not enter it.
+//
+// Two convex figures are that far apart exactly when some direction shows such a gap between them,
+// and the widest gap is along an axis, square to the edge, or straight out from one of its ends.
+pub fn Edge.is_clear_of(self, rect: Rect, distance: Int) -> Bool {
+  across = Point { x: @to.y - @from.y, y: @from.x - @to.x }
+
+  max(@from.y, @to.y) + distance <= rect.front
+    or rect.back + distance <= min(@from.y, @to.y)
+    or max(@from.x, @to.x) + distance <= rect.left
+    or rect.right + distance <= min(@from.x, @to.x)
+    or has_gap(self, rect, distance, across)
+    or has_gap(self, rect, distance, Point { x: -across.x, y: -across.y })
+    or has_gap(self, rect, distance, shortest_way(@from, rect))
+    or has_gap(self, rect, distance, shortest_way(@to, rect))
+}
+
+fn shortest_way(from: Point, rect: Rect) -> Point {
+  Point {
+    x: max(rect.left, min(from.x, rect.right)) - from.x,
+    y: max(rect.front, min(from.y, rect.back)) - from.y,
+  }
+}
+
+// Whether the rectangle begins at least `distance` after the edge ends, looking along `direction`.
+fn has_gap(edge: Edge, rect: Rect, distance: Int, direction: Point) -> Bool {
+  nearest_corner = Point {
+    x: if direction.x >= 0 { rect.left } else { rect.right },
+    y: if direction.y >= 0 { rect.front } else { rect.back },
+  }
+
+  // The gap is scaled by the direction's length, so comparing squares avoids a square root.
+  gap = dot(direction, nearest_corner) - max(dot(direction, edge.from), dot(direction, edge.to))
+  scale = dot(direction, direction)
+  scale > 0 and gap >= 0 and i128(gap) * gap >= i128(distance) * distance * scale
+}
+
+fn dot(a: Point, b: Point) -> Int { a.x * b.x + a.y * b.y }
