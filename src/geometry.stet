@@ -8,6 +8,20 @@ pub data Edge { from: Point, to: Point }
 
 pub data Rect { left: Int, right: Int, front: Int, back: Int }
 
+pub fn Rect.around(points: [Point]) -> Rect {
+  require not points.is_empty()
+
+  var rect = Rect { left: points[0].x, right: points[0].x, front: points[0].y, back: points[0].y }
+  for point in points {
+    rect.left = min(rect.left, point.x)
+    rect.right = max(rect.right, point.x)
+    rect.front = min(rect.front, point.y)
+    rect.back = max(rect.back, point.y)
+  }
+
+  rect
+}
+
 pub fn Rect.width(self) -> Int { @right - @left }
 
 pub fn Rect.grown(self, margin: Int) -> Rect {
@@ -63,3 +77,17 @@ fn has_gap(edge: Edge, rect: Rect, distance: Int, direction: Point) -> Bool {
 }
 
 fn dot(a: Point, b: Point) -> Int { a.x * b.x + a.y * b.y }
+
+// Whether the two edges have any point in common.
+pub fn Edge.meets(self, other: Edge) -> Bool {
+  @side_of(other.from) * @side_of(other.to) <= 0
+    and other.side_of(@from) * other.side_of(@to) <= 0
+    and @bounds().grown(1).overlaps(other.bounds())
+}
+
+// This is 1 on one side of the edge's line, -1 on the other, and 0 on the line.
+pub fn Edge.side_of(self, point: Point) -> Int {
+  ((@to.x - @from.x) * (point.y - @from.y) - (@to.y - @from.y) * (point.x - @from.x)).sign()
+}
+
+pub fn Edge.bounds(self) -> Rect { Rect.around([@from, @to]) }

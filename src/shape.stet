@@ -1,0 +1,72 @@
+// The figures that a floor is drawn with.
+import ./geometry { Edge, Point, Rect }
+
+// A polygon and everything within `radius` of it. A circle has one corner, and a doorway has two.
+pub type Shape {
+  pub readonly edges: List<Edge>,
+  pub readonly radius: Int,
+  pub readonly bounds: Rect,
+}
+
+pub fn Shape.new(corners: [Point], radius: Int = 0) -> Shape {
+  require not corners.is_empty(), radius >= 0
+
+  edges = List.filled_by(corners.size, at => Edge {
+    from: corners[at],
+    to: corners[(at + 1) % corners.size],
+  })
+
+  Shape { edges, radius, bounds: Rect.around(corners).grown(radius) }
+}
+
+pub fn Shape.of_rect(rect: Rect) -> Shape {
+  Shape([
+    Point { x: rect.left, y: rect.front },
+    Point { x: rect.right, y: rect.front },
+    Point { x: rect.right, y: rect.back },
+    Point { x: rect.left, y: rect.back },
+  ])
+}
+
+// Whether the rectangle is outside the shape, and at least `clearance` from it.
+pub fn Shape.is_clear_of(self, rect: Rect, clearance: Int) -> Bool {
+  not @bounds.grown(clearance).overlaps(rect)
+    or (@edges_are_clear_of(rect, clearance) and not @has_middle_of(rect))
+}
+
+// Whether the rectangle is inside the polygon, and at least `clearance` from its edges.
+pub fn Shape.surrounds(self, rect: Rect, clearance: Int) -> Bool {
+  @edges_are_clear_of(rect, clearance) and @has_middle_of(rect)
+}
+
+fn Shape.edges_are_clear_of(self, rect: Rect, clearance: Int) -> Bool {
+  @edges.all(edge => edge.is_clear_of(rect, @radius + clearance))
+}
+
+// A ray from a point inside a polygon crosses an odd number of its edges. The drawing is doubled
+// here, so that the rectangle's middle is a whole number.
+fn Shape.has_middle_of(self, rect: Rect) -> Bool {
+  middle = Point { x: rect.left + rect.right, y: rect.front + rect.back }
+  crossings = @edges.count(edge => {
+    (from, to) = (doubled(edge.from), doubled(edge.to))
+    (from.y > middle.y) != (to.y > middle.y)
+      and Edge { from, to }.side_of(middle) == (to.y - from.y).sign()
+  })
+
+  crossings % 2 == 1
+}
+
+fn doubled(point: Point) -> Point { Point { x: 2 * point.x, y: 2 * point.y } }
+
+// Whether the edges go once around some area, without crossing or touching each other.
+pub fn Shape.is_simple_polygon(self) -> Bool {
+  last = @edges.size - 1
+  for at, edge in @edges {
+    for earlier in 0..at {
+      are_neighbours = earlier == at - 1 or (earlier == 0 and at == last)
+      if not are_neighbours and edge.meets(@edges[earlier]) { return false }
+    }
+  }
+
+  @edges.any(edge => @edges[0].side_of(edge.to) != 0)
+}

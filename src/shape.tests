@@ -1,0 +1,44 @@
+fn polygon(corners: [(Int, Int)]) -> Shape { Shape(corners.map(((x, y)) => Point { x, y })) }
+
+fn square(left: Int, front: Int, size: Int) -> Rect {
+  Rect { left, right: left + size, front, back: front + size }
+}
+
+const horseshoe = [(0, 0), (90, 0), (90, 90), (60, 90), (60, 30), (30, 30), (30, 90), (0, 90)]
+
+test "a polygon has the same inside whichever way round it's drawn" {
+  shape = if each(true, false) { polygon(horseshoe) } else { polygon(horseshoe.reversed()) }
+  expect shape.surrounds(square(0, 15, 30), 0)
+  expect shape.surrounds(square(65, 50, 20), 5)
+  expect not shape.surrounds(square(65, 50, 20), 6)
+  expect not shape.is_clear_of(square(65, 50, 20), 0)
+
+  expect not shape.surrounds(square(35, 50, 20), 0)
+  expect shape.is_clear_of(square(35, 50, 20), 5)
+  expect not shape.is_clear_of(square(35, 50, 20), 6)
+}
+
+test "a rectangle isn't inside just because its corners are" {
+  expect not polygon(horseshoe).surrounds(square(20, 1, 50), 0)
+}
+
+test "a rectangle that swallows a shape isn't clear of it" {
+  expect not Shape.of_rect(square(1, 1, 2)).is_clear_of(square(0, 0, 50), 0)
+  expect not Shape.of_rect(square(0, 0, 50)).is_clear_of(square(0, 0, 50), 0)
+}
+
+test "a circle's clearance begins at its rim" {
+  circle = Shape([Point { x: 0, y: 0 }], radius: 20)
+  expect circle.is_clear_of(square(30, 40, 10), 30)
+  expect not circle.is_clear_of(square(30, 40, 10), 31)
+  expect not circle.is_clear_of(square(2, 2, 1), 0)
+}
+
+test "a simple polygon has an area, and doesn't cross or touch itself" {
+  expect polygon(horseshoe).is_simple_polygon()
+  expect polygon([(0, 0), (3, 0), (4, 0), (9, 0), (0, 9)]).is_simple_polygon()
+  expect not polygon([(0, 0), (9, 9), (9, 0), (0, 9)]).is_simple_polygon()
+  expect not polygon([(0, 0), (9, 0), (5, 0), (5, 9)]).is_simple_polygon()
+  expect not polygon([(0, 0), (5, 5), (9, 9)]).is_simple_polygon()
+  expect not polygon([(0, 0), (5, 5)]).is_simple_polygon()
+}
