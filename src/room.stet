@@ -37,3 +37,7 @@ fn Room.is_open_floor(self, rect: Rect) -> Bool {
       feature => not feature.kind.blocks_legroom or feature.shape.is_clear_of(rect, 0)
     )
 }
+
+pub fn Room.has_aisle_in(self, rect: Rect) -> Bool {
+  @features.any(feature => feature.kind == :aisle and not feature.shape.is_clear_of(rect, 0))
+}
