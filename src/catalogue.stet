@@ -1,0 +1,115 @@
+// Chooses the few sizes of section that all the pews are made from. Sizes are counted in seats, so
+// that a joint always falls between two people.
+
+const max_sizes = 3
+
+// How many pews there are with each number of seats, which is the index.
+pub data Demand { pews: List<Int> = [] }
+
+pub fn Demand.add(edit self, pew_sizes: [Int]) {
+  for seats in pew_sizes {
+    @pews.grow_to(seats + 1, 0)
+    @pews[seats] += 1
+  }
+}
+
+pub type Catalogue {
+  pub readonly sizes: List<Int>,  // largest first
+  fewest: List<Int?>,             // the fewest sections that make each number of seats, if any can
+}
+
+// Lower is better, and earlier fields count first.
+pub data Rank {
+  cost: Int,  // the number of sections, and a setup cost for each size
+  size_count: Int,
+  spread: Int,  // how much larger the largest size is than the smallest
+}
+
+pub Rank is Ordered
+
+pub data Choice { catalogue: Catalogue, rank: Rank }
+
+// The best catalogue that can make every pew, with no section of more than `largest` seats.
+pub fn choose(demand: Demand, largest: Int, setup_cost: Int) -> Choice {
+  require demand.pews.size > 1, largest >= 1
+
+  var search = Search { demand, setup_cost }
+  search.extend(Catalogue.empty(demand.pews.size), min(largest, demand.pews.size - 1))
+  search.best else panic("sections of one seat can make any pew")
+}
+
+// Divides one of the pews that this catalogue was chosen for, into as few sections as it can.
+pub fn Catalogue.divide(self, seats: Int) -> List<Int> {
+  var sections = List<Int>(), left = seats
+  while left != 0 {
+    count = @fewest[left] else panic("the catalogue was chosen for this pew")
+    usable = @sizes.filter(size => size <= left and @fewest[left - size] == count - 1)
+
+    // The size that's nearest an equal share gives 3 + 3 in place of 5 + 1.
+    next =
+      usable.min_by(size => (size * count - left).abs()) else panic("some size gave that count")
+    sections.push(next)
+    left -= next
+  }
+
+  sections
+}
+
+fn Catalogue.empty(table_size: Int) -> Catalogue {
+  Catalogue {
+    sizes: [],
+    fewest: List.filled_by(table_size, seats => if seats == 0 { some(0) } else { none }),
+  }
+}
+
+fn Catalogue.with_size(self, size: Int) -> Catalogue {
+  var fewest = @fewest
+  for seats in size..fewest.size {
+    rest = fewest[seats - size] else continue
+    if fewest[seats] is some(count) and count <= rest { continue }
+    fewest[seats] = rest + 1
+  }
+
+  Catalogue { sizes: @sizes + [size], fewest }
+}
+
+type Search { demand: Demand, setup_cost: Int, best: Choice? = none }
+
+// Tries every way to add sizes of up to `largest` seats to the catalogue.
+fn Search.extend(edit self, base: Catalogue, largest: Int) {
+  if base.sizes.size == max_sizes { return }
+
+  for size in reverse 1..=largest {
+    // A smaller size can't lower this bound, so the rest of the loop would be no better.
+    bound = @least_cost(base.sizes.first() else size, base.sizes.size + 1)
+    if @best is some(best) and bound > best.rank.cost { return }
+
+    catalogue = base.with_size(size)
+    @consider(catalogue)
+    @extend(catalogue, size - 1)
+  }
+}
+
+// What the job would cost if every section could be of the largest size.
+fn Search.least_cost(self, largest: Int, size_count: Int) -> Int {
+  var cost = @setup_cost * size_count
+  for seats, count in @demand.pews { cost += count * seats.ceil_div(largest) }
+  cost
+}
+
+fn Search.consider(edit self, catalogue: Catalogue) {
+  rank = @rank(catalogue) else return
+  if @best is some(best) and best.rank <= rank { return }
+  @best = Choice { catalogue, rank }
+}
+
+// This is none if there's a pew that the catalogue can't make.
+fn Search.rank(self, catalogue: Catalogue) -> Rank? {
+  sizes = catalogue.sizes
+  var cost = @setup_cost * sizes.size
+  for seats, count in @demand.pews {
+    if count > 0 { cost += count * try catalogue.fewest[seats] }
+  }
+
+  Rank { cost, size_count: sizes.size, spread: sizes[0] - sizes[sizes.size - 1] }
+}

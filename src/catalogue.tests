@@ -1,0 +1,64 @@
+fn choice_for(pews: [Int], largest: Int, setup_cost: Int) -> Choice {
+  var demand = Demand {}
+  demand.add(pews)
+  choose(demand, largest, setup_cost)
+}
+
+test "another size is used only if it saves more sections than its setup costs" {
+  // A pew of 14 seats is seven sections of 2, or 5 + 5 + 4, which saves four.
+  expect choice_for([14, 14, 14], 5, 12).catalogue.sizes == [2]
+  expect choice_for([14, 14, 14], 5, 11).catalogue.sizes == [5, 4]
+}
+
+test "there are at most three sizes, even if setup is free" {
+  expect choice_for([2, 3, 4, 5, 6, 7], 7, 0).catalogue.sizes.size == 3
+}
+
+test "a pew is divided into the fewest sections, and evenly if there's a choice" {
+  expect choice_for([1, 1, 3, 3, 4, 4, 6], 4, 0).catalogue.divide(6) == [3, 3]
+  expect choice_for([1, 1, 3, 3, 5, 5, 6], 5, 0).catalogue.divide(6) == [3, 3]
+  expect choice_for([7], 6, 0).catalogue.divide(7) == [4, 3]
+  expect choice_for([3], 1, 0).catalogue.divide(3) == [1, 1, 1]
+}
+
+// Tries every number of sections of each size.
+fn fewest_sections(seats: Int, a: Int, b: Int, c: Int) -> Int? {
+  var counts = List<Int>()
+  for of_a in 0..=seats / a {
+    for of_b in 0..=(seats - of_a * a) / b {
+      rest = seats - of_a * a - of_b * b
+      if rest % c == 0 { counts.push(of_a + of_b + rest / c) }
+    }
+  }
+
+  counts.min()
+}
+
+type PewSeats = Int where 1 <= it <= 24
+type Largest = Int where 1 <= it <= 8
+type Setup = Int where 0 <= it <= 12
+
+test "no other three sizes cost less" (
+  first: PewSeats,
+  others: List<PewSeats>,
+  largest: Largest,
+  setup: Setup,
+) {
+  pews = others.map(seats => Int(seats)) + [first]
+  var costs = List<Int>()
+  for a in 1..=largest {
+    for b in 1..=a {
+      for c in 1..=b {
+        counts = pews.filter_map(seats => fewest_sections(seats, a, b, c))
+        if counts.size == pews.size { costs.push(counts.sum() + setup * Set.of([a, b, c]).size) }
+      }
+    }
+  }
+
+  choice = choice_for(pews, largest, setup)
+  sections = pews.flat_map(seats => choice.catalogue.divide(seats))
+  expect choice.rank.cost == costs.min()
+  expect choice.rank.cost == sections.size + setup * Set.of(sections).size
+  expect sections.all(size => 1 <= size <= largest)
+  expect pews.all(seats => choice.catalogue.divide(seats).sum() == seats)
+}
