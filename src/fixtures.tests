@@ -2,6 +2,7 @@
 import random
 import ./design { Design }
 import ./geometry { Point, Rect }
+import ./job { Job, Sections, Spacing }
 import ./room { Feature, Kind, Room }
 import ./shape { Shape }
 
@@ -49,5 +50,14 @@ fn random_point(edit rng: random.Rng, origin: Point, spread: Int, grid: Int) -> 
   Point {
     x: origin.x + grid * rng.below(spread / grid),
     y: origin.y + grid * rng.below(spread / grid),
+  }
+}
+
+pub fn plain_job(room: Room) -> Job {
+  Job {
+    room,
+    design: plain_design,
+    spacing: Spacing { min: 900, max: 1000, step: 50 },
+    sections: Sections { max_length: 2400 },
   }
 }

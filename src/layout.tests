@@ -1,0 +1,50 @@
+import ./fixtures { block, hall, plain_job, random_room }
+
+fn layout_of(job: Job) -> Layout { best(job) else panic("no pew fits") }
+
+test "rows close up to gain a row, and spread out when that loses no seat" {
+  expect layout_of(plain_job(hall(2100, 3600))).grid == Grid { first: 400, spacing: 900 }
+  expect layout_of(plain_job(hall(2100, 3600))).pews.size == 4
+  expect layout_of(plain_job(hall(2100, 3599))).grid == Grid { first: 400, spacing: 1000 }
+  expect layout_of(plain_job(hall(2100, 3599))).pews.size == 3
+}
+
+test "the rows move back to clear a chancel" {
+  layout = layout_of(plain_job(hall(2100, 2050, [block(:obstacle, 0, 0, 2100, 250)])))
+  expect layout.pews.map(pew => pew.footprint.front) == [650, 1550]
+}
+
+test "of two layouts with the same seats, the one with fewer different parts wins" {
+  // At the front the two rows have 3 and 5 seats, and a little further back both have 4.
+  obstacles = [
+    block(:obstacle, 1600, 0, 2600, 100),
+    block(:obstacle, 2100, 0, 2600, 500),
+    block(:obstacle, 2100, 1850, 2600, 1900),
+  ]
+
+  layout = layout_of(plain_job(hall(2600, 1900, obstacles)))
+  expect layout.pews.map(pew => pew.seats) == [4, 4]
+  expect layout.catalogue.sizes == [4]
+}
+
+test "there's no layout if no pew fits, even if one would in a wheelchair space" {
+  expect best(plain_job(hall(2100, 899))) is none
+  expect best(plain_job(hall(1500, 1400, [block(:wheelchair_space, 0, 0, 900, 1400)]))) is none
+}
+
+test "no spacing and offset has more seats" (seed: u32) {
+  job = plain_job(random_room(seed))
+  var most_seats = 0
+  for spacing in [900, 950, 1000] {
+    for offset in 0..spacing by 50 {
+      var seats = 0
+      for front in job.room.outline.bounds.front + offset..9000 by spacing {
+        seats += rows.fill(job.room, job.design, front).sum(pew => pew.seats)
+      }
+
+      most_seats = max(most_seats, seats)
+    }
+  }
+
+  expect layout_of(job).pews.sum(pew => pew.seats) == most_seats
+}
