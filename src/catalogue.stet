@@ -33,9 +33,17 @@ pub data Choice { catalogue: Catalogue, rank: Rank }
 pub fn choose(demand: Demand, largest: Int, setup_cost: Int) -> Choice {
   require demand.pews.size > 1, largest >= 1
 
-  var search = Search { demand, setup_cost }
+  // One-seat sections can make any pew from a single size, but would make it a row of stools. So
+  // they're a last resort.
+  best_between(2, largest, demand, setup_cost)
+    else best_between(1, largest, demand, setup_cost)
+    else panic("sections of one seat can make any pew")
+}
+
+fn best_between(smallest: Int, largest: Int, demand: Demand, setup_cost: Int) -> Choice? {
+  var search = Search { demand, setup_cost, smallest }
   search.extend(Catalogue.empty(demand.pews.size), min(largest, demand.pews.size - 1))
-  search.best else panic("sections of one seat can make any pew")
+  search.best
 }
 
 // Divides one of the pews that this catalogue was chosen for, into as few sections as it can.
@@ -73,13 +81,13 @@ fn Catalogue.with_size(self, size: Int) -> Catalogue {
   Catalogue { sizes: @sizes + [size], fewest }
 }
 
-type Search { demand: Demand, setup_cost: Int, best: Choice? = none }
+type Search { demand: Demand, setup_cost: Int, smallest: Int, best: Choice? = none }
 
 // Tries every way to add sizes of up to `largest` seats to the catalogue.
 fn Search.extend(edit self, base: Catalogue, largest: Int) {
   if base.sizes.size == max_sizes { return }
 
-  for size in reverse 1..=largest {
+  for size in reverse @smallest..=largest {
     // A smaller size can't lower this bound, so the rest of the loop would be no better.
     bound = @least_cost(base.sizes.first() else size, base.sizes.size + 1)
     if @best is some(best) and bound > best.rank.cost { return }

@@ -10,6 +10,11 @@ test "another size is used only if it saves more sections than its setup costs" 
   expect choice_for([14, 14, 14], 5, 11).catalogue.sizes == [5, 4]
 }
 
+test "one-seat sections are used only if nothing else will do" {
+  expect choice_for([7], 4, 100).catalogue.sizes == [4, 3]
+  expect choice_for([7], 2, 0).catalogue.sizes == [2, 1]
+}
+
 test "there are at most three sizes, even if setup is free" {
   expect choice_for([2, 3, 4, 5, 6, 7], 7, 0).catalogue.sizes.size == 3
 }
@@ -45,19 +50,20 @@ test "no other three sizes cost less" (
   setup: Setup,
 ) {
   pews = others.map(seats => Int(seats)) + [first]
-  var costs = List<Int>()
+  var options = List<(Bool, Int)>()  // whether it has one-seat sections, and its cost
   for a in 1..=largest {
     for b in 1..=a {
       for c in 1..=b {
         counts = pews.filter_map(seats => fewest_sections(seats, a, b, c))
-        if counts.size == pews.size { costs.push(counts.sum() + setup * Set.of([a, b, c]).size) }
+        if counts.size < pews.size { continue }
+        options.push((c == 1, counts.sum() + setup * Set.of([a, b, c]).size))
       }
     }
   }
 
   choice = choice_for(pews, largest, setup)
   sections = pews.flat_map(seats => choice.catalogue.divide(seats))
-  expect choice.rank.cost == costs.min()
+  expect options.min() == (sections.has(1), choice.rank.cost)
   expect choice.rank.cost == sections.size + setup * Set.of(sections).size
   expect sections.all(size => 1 <= size <= largest)
   expect pews.all(seats => choice.catalogue.divide(seats).sum() == seats)

@@ -1,0 +1,64 @@
+import ./design { Design }
+import ./fixtures { block, hall, plain_job, random_room }
+import ./job { Sections, Spacing }
+import ./measure
+
+test "a long pew is made of sections, with a support at each joint" {
+  plan = make(plain_job(hall(3600, 900))) else panic("no pew fits")
+  expect plan.pews == [
+    Pew {
+      footprint: Rect { left: 0, right: 3600, front: 400, back: 900 },
+      seats: 7,
+      sections: [2000, 1500],
+      supports: [1000, 2000, 2750],
+    },
+  ]
+}
+
+fn pew_at(left: Int, front: Int) -> Pew {
+  footprint = Rect { left, right: left + 1100, front, back: front + 500 }
+  Pew { footprint, seats: 2, sections: [1000], supports: [] }
+}
+
+test "the final check refuses pews that are in a wheelchair space or in each other's way" {
+  job = plain_job(hall(5000, 5000, [block(:wheelchair_space, 2200, 0, 3100, 1400)]))
+  expect stand_clear([pew_at(0, 400), pew_at(1100, 400), pew_at(0, 1300)], job)
+  expect not stand_clear([pew_at(0, 400), pew_at(1101, 400)], job)
+  expect not stand_clear([pew_at(0, 400), pew_at(1099, 400)], job)
+  expect not stand_clear([pew_at(0, 400), pew_at(1100, 400), pew_at(0, 1299)], job)
+}
+
+type Short = Int where 200 <= it <= 600
+type Long = Int where 600 <= it <= 3000
+
+test "every plan keeps the rules" (
+  seed: u32,
+  seat_width: Short,
+  depth: Short,
+  end_width: u8,
+  max_span: Long,
+  max_length: Long,
+) {
+  room = random_room(seed)
+  plan = make(Job {
+    room,
+    design: Design { seat_width, depth, end_width, max_span },
+    spacing: Spacing { min: depth + 400, max: depth + 600, step: 70 },
+    sections: Sections { max_length },
+  }) else panic("no pew fits")
+
+  for pew in plan.pews {
+    expect measure.is_allowed(pew.footprint, room)
+    with_legroom = Rect { ..pew.footprint, front: pew.footprint.back - depth - 400 }
+    expect plan.pews.count(other => other.footprint.overlaps(with_legroom)) == 1
+
+    expect pew.footprint.width() == pew.sections.sum() + 2 * Int(end_width)
+    expect pew.sections.sum() == pew.seats * seat_width
+    for at, length in pew.sections {
+      expect length <= max_length
+      expect at == 0 or pew.supports.has(pew.sections[..at].sum())
+    }
+  }
+
+  expect Set.of(plan.pews.flat_map(pew => pew.sections)).size <= 3
+}
