@@ -31,7 +31,7 @@ pub fn Room.has_space_for(self, pew: Rect) -> Bool {
     and @is_open_floor(@legroom_of(pew))
 }
 
-fn Room.is_open_floor(self, rect: Rect) -> Bool {
+pub fn Room.is_open_floor(self, rect: Rect) -> Bool {
   @outline.surrounds(rect, 0)
     and @features.all(
       feature => not feature.kind.blocks_legroom or feature.shape.is_clear_of(rect, 0)

@@ -1,0 +1,138 @@
+// Reads the estimator's JSON file into a Job, and refuses one that can't describe a real room.
+import json { Json }
+import ./design { Allowance, Design, Dimension }
+import ./geometry { Point, Rect }
+import ./job { Job, Sections, Spacing }
+import ./room { Feature, Kind, Room }
+import ./shape { Shape }
+
+pub data Invalid { message: Text }
+
+data Survey {
+  outline: List<Position>,
+  aisles: List<Area>,
+  exits: List<Exit>,
+  wheelchair_spaces: List<WheelchairSpace>,
+  pillars: List<Area> = [],
+  obstacles: List<Area> = [],
+  clearances: Clearances,
+  pew: Design,
+  row_spacing: Spacing,
+  sections: Sections,
+}
+
+Survey is Json
+
+// The longest church is about 220 m, and this limit keeps the geometry's products within an Int.
+type Coordinate = Int where -250_000 <= it <= 250_000
+type Position = (Coordinate, Coordinate)
+type Diameter = Int where 1 <= it <= 250_000
+
+type Area = rectangle(Position, Position) | circle(Circle) | polygon(List<Position>)
+data Circle { at: Position, diameter: Diameter }
+data Exit { line: (Position, Position) }
+data WheelchairSpace { rectangle: (Position, Position) }
+
+// None of these has a default, since they come from local rules.
+data Clearances {
+  legroom: Dimension,
+  wall: Allowance,
+  pillar: Allowance,
+  obstacle: Allowance,
+  exit: Dimension,
+  wheelchair_space: Allowance,
+}
+
+pub fn parse(source: [u8]) -> Job {
+  survey = json.decode_strict<Survey>(source) catch e {
+    fail if e.path.is_empty() { Invalid { message: "{e}" } } else { invalid(e.path, "{e.reason}") }
+  }
+
+  tightest = survey.pew.depth + survey.clearances.legroom
+  if survey.row_spacing.min < tightest {
+    fail invalid("row_spacing.min", "must be at least {tightest}, the pew's depth and its legroom")
+  }
+
+  if survey.sections.max_length < survey.pew.seat_width {
+    fail invalid("sections.max_length", "is too short for even one seat")
+  }
+
+  Job {
+    room: survey.room(),
+    design: survey.pew,
+    spacing: survey.row_spacing,
+    sections: survey.sections,
+  }
+}
+
+fn invalid(path: Str, reason: Str) -> Invalid { Invalid { message: "{path}: {reason}" } }
+
+fn Survey.room(self) -> Room {
+  outline = polygon(@outline, "outline")
+  doorways = @exits.map(exit => Shape([point(exit.line.0), point(exit.line.1)]))
+  spaces = @wheelchair_spaces.map(space => Area.rectangle(space.rectangle.0, space.rectangle.1))
+
+  // Wheelchair spaces go last, so that each is checked against everything else.
+  var room = Room {
+    outline,
+    features: [],
+    wall_clearance: @clearances.wall,
+    legroom: @clearances.legroom,
+  }
+
+  add_areas(edit room, :aisle, @aisles, 0)
+  for at, shape in doorways {
+    add(edit room, Feature { kind: :exit, shape, clearance: @clearances.exit }, "exits[{at}]")
+  }
+
+  add_areas(edit room, :obstacle, @obstacles, @clearances.obstacle)
+  add_areas(edit room, :pillar, @pillars, @clearances.pillar)
+  add_areas(edit room, :wheelchair_space, spaces, @clearances.wheelchair_space)
+  room
+}
+
+fn add_areas(edit room: Room, kind: Kind, areas: [Area], clearance: Int) {
+  for at, area in areas {
+    path = "{kind.name}s[{at}]"
+    add(edit room, Feature { kind, shape: area.shape(path), clearance }, path)
+  }
+}
+
+// A feature that's off the plan is likely a typing error, and pews would fill its real place.
+fn add(edit room: Room, take feature: Feature, path: Str) {
+  bounds = feature.shape.bounds
+  if room.outline.is_clear_of(bounds.grown(1), feature.clearance) {
+    fail invalid(path, "is outside the outline")
+  }
+
+  if feature.kind == :wheelchair_space and not room.is_open_floor(bounds) {
+    fail invalid(path, "overlaps a wall, a pillar, an obstacle or another wheelchair space")
+  }
+
+  room.features.push(feature)
+}
+
+fn Area.shape(self, path: Str) -> Shape {
+  match self {
+    :rectangle(corner, opposite) => {
+      if corner.0 == opposite.0 or corner.1 == opposite.1 { fail invalid(path, "has no area") }
+      Shape.of_rect(Rect.around([point(corner), point(opposite)]))
+    }
+    :circle(circle) => Shape([point(circle.at)], circle.diameter.ceil_div(2))
+    :polygon(corners) => polygon(corners, path)
+  }
+}
+
+fn polygon(positions: [Position], path: Str) -> Shape {
+  // Drawing programs often repeat a corner, or close a polygon by repeating its first.
+  var corners = positions.map(point)
+  corners.dedup()
+  if corners.first() == corners.last() { _ = corners.pop() }
+  if corners.size < 3 { fail invalid(path, "needs at least three corners") }
+
+  shape = Shape(corners)
+  if not shape.is_simple_polygon() { fail invalid(path, "crosses or touches itself") }
+  shape
+}
+
+fn point(position: Position) -> Point { Point { x: position.0, y: position.1 } }

@@ -1,0 +1,76 @@
+const chapel: Str = embed "../examples/chapel.json"
+
+// What's said about the chapel's file after one edit to it.
+fn verdict(original: Str, replacement: Str) -> Text {
+  require chapel.contains(original)
+
+  _ = parse(chapel.replace(original, replacement)) catch e { return e.message }
+  "accepted"
+}
+
+test "every feature is read, with the clearance for its kind" {
+  source = chapel
+    .replace(`"wall": 100`, `"wall": 75`)
+    .replace(`"wheelchair_space": 0`, `"wheelchair_space": 25`)
+  room = parse(source).room
+  expect (room.wall_clearance, room.legroom) == (75, 400)
+  expect room.features.map(feature => {
+    Rect { left, right, front, back } = feature.shape.bounds
+    "{feature.kind.name} {left} {front} {right} {back} +{feature.clearance}"
+  })
+    == [
+      "aisle 5250 1500 6750 11000 +0",
+      "aisle 0 9800 12000 11000 +0",
+      "exit 5400 11000 6600 11000 +1200",
+      "exit 12000 9900 12000 10800 +1200",
+      "obstacle 2500 0 9500 1500 +600",
+      "pillar 1700 6200 2300 6800 +100",
+      "pillar 9700 6200 10300 6800 +100",
+      "wheelchair_space 4350 1500 5250 2900 +25",
+      "wheelchair_space 6750 8400 7650 9800 +25",
+    ]
+}
+
+test "a polygon may repeat a corner, but not cross itself" {
+  expect verdict("[0, 5000]]", "[0, 5000], [0, 5000], [2500, 0]]") == "accepted"
+  expect verdict("[12000, 11000], [0, 11000]", "[0, 11000], [12000, 11000]")
+    == "outline: crosses or touches itself"
+  expect verdict(", [8500, 1500], [3500, 1500]", "") == "obstacles[0]: needs at least three corners"
+  expect verdict("[2500, 0], [9500, 0], [8500, 1500], [3500, 1500]", "")
+    == "obstacles[0]: needs at least three corners"
+}
+
+test "a feature that has no area or isn't in the room is refused" {
+  expect verdict("[6750, 11000]", "[5250, 11000]") == "aisles[0]: has no area"
+  expect verdict("[10000, 6500]", "[100000, 6500]") == "pillars[1]: is outside the outline"
+  expect verdict("[10000, 6500]", "[12000, 6500]") == "accepted"
+}
+
+test "a wheelchair space that couldn't be used is refused" {
+  place = each(
+    "[[11500, 8000], [12400, 9400]]",
+    "[[9000, 6000], [9900, 7400]]",
+    "[[4000, 2000], [4900, 3400]]",
+  )
+  expect verdict("[[6750, 8400], [7650, 9800]]", place)
+    == "wheelchair_spaces[1]: overlaps a wall, a pillar, an obstacle or another wheelchair space"
+}
+
+test "measurements that contradict each other are refused" {
+  expect verdict(`"min": 900`, `"min": 899`)
+    == "row_spacing.min: must be at least 900, the pew's depth and its legroom"
+  expect verdict(`"max": 1000`, `"max": 899`) == "row_spacing: min is above max"
+  expect verdict("2400", "499") == "sections.max_length: is too short for even one seat"
+}
+
+test "a missing clearance, a misspelled name or a length in inches is refused" {
+  expect verdict(`"exit": 1200,`, "") == "clearances.exit: is needed"
+  expect verdict("pillars", "pilars").starts_with("pilars: ")
+  expect verdict(`"seat_width": 500`, `"seat_width": 20`) == "pew.seat_width: must be 200 to 20000"
+}
+
+test "a damaged file doesn't cause a panic" (position: u16, byte: u8) {
+  var source = copy chapel.bytes
+  source[position % source.size] = byte
+  _ = parse(source) catch _ { return }
+}
