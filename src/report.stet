@@ -1,0 +1,70 @@
+// Writes a plan out for the estimator and the workshop.
+import unicode
+import ./job { Job }
+import ./plan { Plan }
+import ./supports
+import ./workshop
+
+pub fn write(plan: Plan, job: Job) -> Text {
+  [seat_count(plan, job), workshop_list(plan, job), pew_list(plan)].join("\n")
+}
+
+fn seat_count(plan: Plan, job: Job) -> Text {
+  spaces = job.room.features.count(feature => feature.kind == :wheelchair_space)
+  (seats, pews) = (plan.seats().with_noun("seat"), plan.pews.size.with_noun("pew"))
+  """
+    SEAT COUNT
+    {seats} in {pews}, and {spaces.with_noun("wheelchair space")}
+    {plan.rows().size.with_noun("row")} at a spacing of {plan.grid.spacing} mm
+
+    """
+}
+
+fn workshop_list(plan: Plan, job: Job) -> Text {
+  parts = workshop.parts_for(plan.pews)
+  var lines: List<List<Text>> = [["Make", "Part"]]
+  for length in reverse parts.sections.keys().sorted() {
+    lines.push(["{parts.sections[length]}", describe_section(length, job)])
+  }
+
+  if parts.supports > 0 { lines.push(["{parts.supports}", "support"]) }
+  for side in ["left", "right"] { lines.push(["{parts.pairs_of_ends}", "{side} end"]) }
+
+  "WORKSHOP LIST\n" + unicode.format_table(lines, [:right])
+}
+
+fn describe_section(length: Int, job: Job) -> Text {
+  name = "{length / job.design.seat_width}-seat section, {length} mm long"
+  offsets = supports.under_section(length, job.design.max_span)
+  if offsets.is_empty() { name } else { "{name}, supported at {joined(offsets, ", ")}" }
+}
+
+fn pew_list(plan: Plan) -> Text {
+  var lines: List<List<Text>> = [["Pew", "x", "y", "Length", "Seats", "Sections", "Supports at"]]
+  for row_index, row in plan.rows() {
+    for index, pew in row {
+      lines.push([
+        pew_name(row_index, index),
+        "{pew.footprint.left}",
+        "{pew.footprint.front}",
+        "{pew.footprint.width()}",
+        "{pew.seats}",
+        joined(pew.sections, " + "),
+        if pew.supports.is_empty() { "-" } else { joined(pew.supports, ", ") },
+      ])
+    }
+  }
+
+  """
+    PEWS
+    x and y are the front left corner. Supports are measured from inside the left end.
+    {unicode.format_table(lines, [:right; 5])}
+    """
+}
+
+// Pew 3.2 is the second from the left in the third row.
+fn pew_name(row_index: Int, index: Int) -> Text { "{row_index + 1}.{index + 1}" }
+
+fn joined(numbers: [Int], separator: Str) -> Text {
+  numbers.map(number => "{number}").join(separator)
+}
