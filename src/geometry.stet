@@ -23,6 +23,7 @@ pub fn Rect.around(points: [Point]) -> Rect {
 }
 
 pub fn Rect.width(self) -> Int { @right - @left }
+pub fn Rect.depth(self) -> Int { @back - @front }
 
 pub fn Rect.grown(self, margin: Int) -> Rect {
   Rect {

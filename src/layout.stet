@@ -74,8 +74,7 @@ type RowCache { rows: List<RowSummary?> }
 type RowSummary { seats: Int, pew_sizes: List<Int> }
 
 fn RowCache.new(job: Job) -> RowCache {
-  bounds = job.room.outline.bounds
-  RowCache { rows: List.filled(bounds.back - bounds.front, none) }
+  RowCache { rows: List.filled(job.room.outline.bounds.depth(), none) }
 }
 
 fn RowCache.each_row(edit self, job: Job, grid: Grid, visit: fn(RowSummary)) {

@@ -5,6 +5,18 @@ import server/scenarios { CommandResult, run_command }
 const oratory: Str = embed "../examples/oratory.json"
 
 const oratory_report = """
+  FLOOR PLAN
+  The front is at the top. A character is about 178 mm wide and 450 mm deep.
+
+  ######################################
+  # [====|====]WWWWWW......[=====|====]#
+  #            WWWWWW......            #
+  #[====|=====|====].......[====]  OOO #
+  ###################EEEEEE#############
+
+  [==|==] pew, with a joint   . aisle   W wheelchair space   E exit
+  O pillar   X obstacle   # wall
+
   SEAT COUNT
   16 seats in 4 pews, and 1 wheelchair space
   2 rows at a spacing of 900 mm

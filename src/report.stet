@@ -1,12 +1,18 @@
 // Writes a plan out for the estimator and the workshop.
 import unicode
+import ./floor_plan
 import ./job { Job }
 import ./plan { Plan }
 import ./supports
 import ./workshop
 
 pub fn write(plan: Plan, job: Job) -> Text {
-  [seat_count(plan, job), workshop_list(plan, job), pew_list(plan)].join("\n")
+  [
+    floor_plan.draw(plan, job),
+    seat_count(plan, job),
+    workshop_list(plan, job),
+    pew_list(plan),
+  ].join("\n")
 }
 
 fn seat_count(plan: Plan, job: Job) -> Text {
