@@ -1,6 +1,8 @@
 // These tests run the real main on a simulated machine.
 import server/scenarios { CommandResult, run_command }
 
+const chapel: Str = embed "../examples/chapel.json"
+
 // This room is small enough to lay out by hand.
 const oratory: Str = embed "../examples/oratory.json"
 
@@ -20,6 +22,8 @@ const oratory_report = """
   SEAT COUNT
   16 seats in 4 pews, and 1 wheelchair space
   2 rows at a spacing of 900 mm
+  Check the way in to 4 seats. These pews have no straight path to an aisle:
+    1.1
 
   WORKSHOP LIST
   Make  Part
@@ -46,6 +50,16 @@ test "prints the report for a file, or for standard input" with scenarios {
   with_tool(() => {
     expect run_command("oratory.json") == CommandResult { stdout: oratory_report }
     expect run_command("-", input: oratory) == CommandResult { stdout: oratory_report }
+  })
+}
+
+test "names the pews that a pillar or a wheelchair cuts off from the aisle" with scenarios {
+  with_tool(() => {
+    expect run_command("-", input: chapel).stdout.contains("""
+      Check the way in to 21 seats. These pews have no straight path to an aisle:
+        1.1  2.1  6.1  6.4  9.2
+
+      """)
   })
 }
 

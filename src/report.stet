@@ -3,6 +3,7 @@ import unicode
 import ./floor_plan
 import ./job { Job }
 import ./plan { Plan }
+import ./rows
 import ./supports
 import ./workshop
 
@@ -22,8 +23,27 @@ fn seat_count(plan: Plan, job: Job) -> Text {
     SEAT COUNT
     {seats} in {pews}, and {spaces.with_noun("wheelchair space")}
     {plan.rows().size.with_noun("row")} at a spacing of {plan.grid.spacing} mm
-
+    {access_warning(plan, job)}
     """
+}
+
+// Only the estimator can tell whether people can get around what's in the way.
+fn access_warning(plan: Plan, job: Job) -> Text {
+  var names = List<Text>(), seats = 0
+  for row_index, row in plan.rows() {
+    for index, pew in row {
+      if rows.leads_to_aisle(job.room, pew.footprint) { continue }
+      names.push(pew_name(row_index, index))
+      seats += pew.seats
+    }
+  }
+
+  if names.is_empty() { return "" }
+
+  var warning =
+    "Check the way in to {seats.with_noun("seat")}. These pews have no straight path to an aisle:\n"
+  for line in names.chunks(12) { warning.add("  {line.join("  ")}\n") }
+  warning
 }
 
 fn workshop_list(plan: Plan, job: Job) -> Text {

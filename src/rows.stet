@@ -16,6 +16,14 @@ pub fn fill(room: Room, design: Design, front: Int) -> List<Pew> {
   })
 }
 
+// Whether someone can walk from this pew to an aisle, straight along the row's legroom.
+pub fn leads_to_aisle(room: Room, pew: Rect) -> Bool {
+  (way, limit) = (room.legroom_of(pew), room.outline.bounds.width())
+  to_left = longest(limit, length => room.is_open_floor(Rect { ..way, left: way.left - length }))
+  to_right = longest(limit, length => room.is_open_floor(Rect { ..way, right: way.right + length }))
+  room.has_aisle_in(Rect { ..way, left: way.left - to_left, right: way.right + to_right })
+}
+
 // Keeps the ends of pews in line. A pew stands against its aisle if it has just one, and otherwise
 // as near the middle of the room as it can.
 fn place(length: Int, gap: Rect, room: Room) -> Rect {

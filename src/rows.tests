@@ -35,6 +35,13 @@ test "an angled wall trims a row where the row and its legroom are narrowest" {
   expect row(room, 2399) == [(499, 5)]
 }
 
+test "a pillar cuts a pew off from the aisle only if it's in the legroom" {
+  aisle = each(block(:aisle, 0, 0, 1000, 6000), block(:aisle, 5000, 0, 6000, 6000))
+  room = hall(6000, 6000, [aisle, round_pillar(3000, 3000, 300, 0)])
+  expect fill(room, plain_design, 2700).count(pew => leads_to_aisle(room, pew.footprint)) == 2
+  expect fill(room, plain_design, 2701).count(pew => leads_to_aisle(room, pew.footprint)) == 1
+}
+
 type Decimetres = Int where 0 <= it <= 85
 
 test "a row's pews are allowed, and no longer or further pew would be" (seed: u32, at: Decimetres) {
