@@ -1,5 +1,6 @@
 // Exact plane geometry, in whole millimetres. x runs to the right, and y from the front of the
 // church to the back.
+part proofs/geometry
 
 pub data Point { x: Int, y: Int }
 
@@ -45,16 +46,54 @@ pub fn Rect.overlaps(self, other: Rect) -> Bool {
 // Two convex figures are that far apart exactly when some direction shows such a gap between them,
 // and the widest gap is along an axis, square to the edge, or straight out from one of its ends.
 pub fn Edge.is_clear_of(self, rect: Rect, distance: Int) -> Bool {
+  claim if result and distance >= 0 { are_apart(self, rect, distance) }
+
   across = Point { x: @to.y - @from.y, y: @from.x - @to.x }
 
-  max(@from.y, @to.y) + distance <= rect.front
-    or rect.back + distance <= min(@from.y, @to.y)
-    or max(@from.x, @to.x) + distance <= rect.left
-    or rect.right + distance <= min(@from.x, @to.x)
+  has_gap_along_an_axis(self, rect, distance)
     or has_gap(self, rect, distance, across)
     or has_gap(self, rect, distance, Point { x: -across.x, y: -across.y })
     or has_gap(self, rect, distance, shortest_way(@from, rect))
     or has_gap(self, rect, distance, shortest_way(@to, rect))
+}
+
+// No point of the edge is less than `distance` from any point of the rectangle.
+pub spec fn are_apart(edge: Edge, rect: Rect, distance: Int) -> Bool {
+  every pair: PointPair {
+    if pair.lies_on(rect) { pair.is_apart(edge, distance) }
+  }
+}
+
+// The point that's `along / parts` of the way along an edge, and the point (x / parts, y / parts).
+// These are fractions so that the claim also covers the points between whole millimetres.
+data PointPair { parts: Int, along: Int, x: Int, y: Int }
+
+spec fn PointPair.lies_on(self, rect: Rect) -> Bool {
+  0 <= @along <= @parts
+    and @parts * rect.left <= @x <= @parts * rect.right
+    and @parts * rect.front <= @y <= @parts * rect.back
+}
+
+spec fn PointPair.is_apart(self, edge: Edge, distance: Int) -> Bool {
+  @dx(edge) * @dx(edge) + @dy(edge) * @dy(edge) >= (@parts * distance) * (@parts * distance)
+}
+
+spec fn PointPair.dx(self, edge: Edge) -> Int {
+  @x - (@parts - @along) * edge.from.x - @along * edge.to.x
+}
+
+spec fn PointPair.dy(self, edge: Edge) -> Int {
+  @y - (@parts - @along) * edge.from.y - @along * edge.to.y
+}
+
+fn has_gap_along_an_axis(edge: Edge, rect: Rect, distance: Int) -> Bool {
+  claim if result and distance >= 0 { are_apart(edge, rect, distance) }
+
+  proof axis_gap_keeps_apart(edge, rect, distance)
+  max(edge.from.y, edge.to.y) + distance <= rect.front
+    or rect.back + distance <= min(edge.from.y, edge.to.y)
+    or max(edge.from.x, edge.to.x) + distance <= rect.left
+    or rect.right + distance <= min(edge.from.x, edge.to.x)
 }
 
 fn shortest_way(from: Point, rect: Rect) -> Point {
@@ -66,6 +105,9 @@ fn shortest_way(from: Point, rect: Rect) -> Point {
 
 // Whether the rectangle begins at least `distance` after the edge ends, looking along `direction`.
 fn has_gap(edge: Edge, rect: Rect, distance: Int, direction: Point) -> Bool {
+  claim if result and distance >= 0 { are_apart(edge, rect, distance) }
+
+  proof gap_keeps_apart(edge, rect, distance, direction.x, direction.y)
   nearest_corner = Point {
     x: if direction.x >= 0 { rect.left } else { rect.right },
     y: if direction.y >= 0 { rect.front } else { rect.back },

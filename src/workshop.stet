@@ -10,15 +10,20 @@ pub data Parts {
 pub fn parts_for(pews: [Pew]) -> Parts {
   claim every length: Int {
     (result.sections.get(length) else 0)
-      == pews.sum(pew => pew.sections.count(other => other == length))
+      == pews.flat_map(pew => pew.sections).count(other => other == length)
   }
 
   claim result.supports == pews.sum(pew => pew.supports.size)
   claim result.pairs_of_ends == pews.size
 
   var sections = Map<Int, Int>()
-  for pew in pews {
-    for length in pew.sections { sections.increment(length) }
+  lengths = pews.flat_map(pew => pew.sections)
+  for at, length in lengths {
+    invariant every counted: Int {
+      (sections.get(counted) else 0) == lengths[..at].count(other => other == counted)
+    }
+
+    sections.increment(length)
   }
 
   Parts { sections, supports: pews.sum(pew => pew.supports.size), pairs_of_ends: pews.size }

@@ -1,0 +1,111 @@
+part of geometry
+
+proof fn axis_gap_keeps_apart(edge: Edge, rect: Rect, distance: Int) {
+  claim if distance >= 0 and max(edge.from.y, edge.to.y) + distance <= rect.front {
+    are_apart(edge, rect, distance)
+  } by {
+    prove shows_gap(edge, rect, distance, 0, 1)
+    gap_keeps_apart(edge, rect, distance, 0, 1)
+  }
+
+  claim if distance >= 0 and rect.back + distance <= min(edge.from.y, edge.to.y) {
+    are_apart(edge, rect, distance)
+  } by {
+    prove shows_gap(edge, rect, distance, 0, -1)
+    gap_keeps_apart(edge, rect, distance, 0, -1)
+  }
+
+  claim if distance >= 0 and max(edge.from.x, edge.to.x) + distance <= rect.left {
+    are_apart(edge, rect, distance)
+  } by {
+    prove shows_gap(edge, rect, distance, 1, 0)
+    gap_keeps_apart(edge, rect, distance, 1, 0)
+  }
+
+  claim if distance >= 0 and rect.right + distance <= min(edge.from.x, edge.to.x) {
+    are_apart(edge, rect, distance)
+  } by {
+    prove shows_gap(edge, rect, distance, -1, 0)
+    gap_keeps_apart(edge, rect, distance, -1, 0)
+  }
+}
+
+// A gap in any one direction keeps every pair of points apart.
+proof fn gap_keeps_apart(edge: Edge, rect: Rect, distance: Int, nx: Int, ny: Int) {
+  claim if distance >= 0 and shows_gap(edge, rect, distance, nx, ny) {
+    are_apart(edge, rect, distance)
+  }
+
+  if distance >= 0 and shows_gap(edge, rect, distance, nx, ny) {
+    prove every pair: PointPair {
+      if pair.lies_on(rect) { pair.is_apart(edge, distance) }
+    } by {
+      gap_keeps_pair_apart(edge, rect, distance, nx, ny, pair)
+    }
+  }
+}
+
+proof fn gap_keeps_pair_apart(
+  edge: Edge,
+  rect: Rect,
+  distance: Int,
+  nx: Int,
+  ny: Int,
+  pair: PointPair,
+) {
+  require distance >= 0, pair.lies_on(rect)
+  claim if shows_gap(edge, rect, distance, nx, ny) { pair.is_apart(edge, distance) }
+
+  if shows_gap(edge, rect, distance, nx, ny) {
+    (parts, along) = (pair.parts, pair.along)
+    gap = rect_start(rect, nx, ny) - edge_end(edge, nx, ny)
+    if nx >= 0 {
+      mul_monotonic(parts * rect.left, pair.x, nx)
+    } else {
+      mul_monotonic(pair.x, parts * rect.right, -nx)
+    }
+
+    if ny >= 0 {
+      mul_monotonic(parts * rect.front, pair.y, ny)
+    } else {
+      mul_monotonic(pair.y, parts * rect.back, -ny)
+    }
+
+    prove nx * pair.x + ny * pair.y >= parts * rect_start(rect, nx, ny)
+    mul_monotonic(nx * edge.from.x + ny * edge.from.y, edge_end(edge, nx, ny), parts - along)
+    mul_monotonic(nx * edge.to.x + ny * edge.to.y, edge_end(edge, nx, ny), along)
+
+    // Measured along the direction, the two points are at least the gap apart.
+    prove nx * pair.dx(edge) + ny * pair.dy(edge) >= parts * gap
+    mul_monotonic(distance * distance * (nx * nx + ny * ny), gap * gap, parts * parts)
+    longer_than_shadow(pair.dx(edge), pair.dy(edge), nx, ny, parts * gap, parts * distance)
+  }
+}
+
+// A line is at least as long as its shadow in any direction: the Cauchy-Schwarz inequality.
+proof fn longer_than_shadow(dx: Int, dy: Int, nx: Int, ny: Int, shadow: Int, length: Int) {
+  require nx * nx + ny * ny > 0, nx * dx + ny * dy >= shadow >= 0
+  require shadow * shadow >= length * length * (nx * nx + ny * ny)
+  claim dx * dx + dy * dy >= length * length
+
+  (ahead, aside) = (nx * dx + ny * dy, nx * dy - ny * dx)
+  prove (dx * dx + dy * dy) * (nx * nx + ny * ny) == ahead * ahead + aside * aside
+  prove ahead * ahead >= shadow * shadow
+  prove aside * aside >= 0
+  prove (dx * dx + dy * dy) * (nx * nx + ny * ny) >= length * length * (nx * nx + ny * ny)
+}
+
+// This is `has_gap` in exact arithmetic, for the direction (nx, ny).
+spec fn shows_gap(edge: Edge, rect: Rect, distance: Int, nx: Int, ny: Int) -> Bool {
+  (gap, scale) = (rect_start(rect, nx, ny) - edge_end(edge, nx, ny), nx * nx + ny * ny)
+  scale > 0 and gap >= 0 and gap * gap >= distance * distance * scale
+}
+
+spec fn rect_start(rect: Rect, nx: Int, ny: Int) -> Int {
+  (if nx >= 0 { nx * rect.left } else { nx * rect.right })
+    + (if ny >= 0 { ny * rect.front } else { ny * rect.back })
+}
+
+spec fn edge_end(edge: Edge, nx: Int, ny: Int) -> Int {
+  max(nx * edge.from.x + ny * edge.from.y, nx * edge.to.x + ny * edge.to.y)
+}
