@@ -18,6 +18,10 @@ pub type Catalogue {
   fewest: List<Int?>,             // the fewest sections that make each number of seats, if any can
 }
 
+pub spec fn Catalogue.is_within(self, largest: Int) -> Bool {
+  every size in @sizes { 1 <= size <= largest }
+}
+
 // Lower is better, and earlier fields count first.
 pub data Rank {
   cost: Int,  // the number of sections, and a setup cost for each size
@@ -32,6 +36,7 @@ pub data Choice { catalogue: Catalogue, rank: Rank }
 // The best catalogue that can make every pew, with no section of more than `largest` seats.
 pub fn choose(demand: Demand, largest: Int, setup_cost: Int) -> Choice {
   require demand.pews.size > 1, largest >= 1
+  claim result.catalogue.is_within(largest)
 
   // One-seat sections can make any pew from a single size, but would make it a row of stools. So
   // they're a last resort.
@@ -41,13 +46,16 @@ pub fn choose(demand: Demand, largest: Int, setup_cost: Int) -> Choice {
 }
 
 fn best_between(smallest: Int, largest: Int, demand: Demand, setup_cost: Int) -> Choice? {
-  var search = Search { demand, setup_cost, smallest }
+  var search = Search { demand, setup_cost, smallest, largest }
   search.extend(Catalogue.empty(demand.pews.size), min(largest, demand.pews.size - 1))
   search.best
 }
 
 // Divides one of the pews that this catalogue was chosen for, into as few sections as it can.
 pub fn Catalogue.divide(self, seats: Int) -> List<Int> {
+  claim result.sum() == seats
+  claim every size in result { @sizes.has(size) }
+
   var sections = List<Int>(), left = seats
   while left != 0 {
     count = @fewest[left] else panic("the catalogue was chosen for this pew")
@@ -81,13 +89,17 @@ fn Catalogue.with_size(self, size: Int) -> Catalogue {
   Catalogue { sizes: @sizes + [size], fewest }
 }
 
-type Search { demand: Demand, setup_cost: Int, smallest: Int, best: Choice? = none }
+type Search { demand: Demand, setup_cost: Int, smallest: Int, largest: Int, best: Choice? = none }
+  where smallest >= 1
+  claim if @best is some(choice) { choice.catalogue.is_within(@largest) }
 
-// Tries every way to add sizes of up to `largest` seats to the catalogue.
-fn Search.extend(edit self, base: Catalogue, largest: Int) {
+// Tries every way to add sizes of at most `up_to` seats to the catalogue.
+fn Search.extend(edit self, base: Catalogue, up_to: Int) {
+  proved require base.is_within(@largest), up_to <= @largest
+
   if base.sizes.size == max_sizes { return }
 
-  for size in reverse @smallest..=largest {
+  for size in reverse @smallest..=up_to {
     // A smaller size can't lower this bound, so the rest of the loop would be no better.
     bound = @least_cost(base.sizes.first() else size, base.sizes.size + 1)
     if @best is some(best) and bound > best.rank.cost { return }
@@ -106,6 +118,8 @@ fn Search.least_cost(self, largest: Int, size_count: Int) -> Int {
 }
 
 fn Search.consider(edit self, catalogue: Catalogue) {
+  proved require catalogue.is_within(@largest)
+
   rank = @rank(catalogue) else return
   if @best is some(best) and best.rank <= rank { return }
   @best = Choice { catalogue, rank }

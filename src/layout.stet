@@ -14,6 +14,12 @@ pub data Layout {
 
 // Returns none if no grid has room for a pew.
 pub fn best(job: Job) -> Layout? {
+  claim if result is some(layout) {
+    every pew in layout.pews { pew.is_made_to(job.design) }
+  }
+
+  claim if result is some(layout) { layout.catalogue.is_within(job.max_section_seats()) }
+
   var cache = RowCache(job)
   grids = fullest_grids(job, edit cache)
   (grid, choice) = try simplest(grids, job, edit cache)
@@ -55,6 +61,8 @@ fn fullest_grids(job: Job, edit cache: RowCache) -> List<Grid> {
 
 // The first of the grids whose pews are cheapest to divide into sections.
 fn simplest(grids: [Grid], job: Job, edit cache: RowCache) -> (Grid, Choice)? {
+  claim if result is some((_, choice)) { choice.catalogue.is_within(job.max_section_seats()) }
+
   var candidates = List<(Grid, Choice)>(), seen = Set<List<Int>>()
   for grid in grids {
     var demand = Demand {}

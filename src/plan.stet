@@ -21,6 +21,17 @@ pub type Plan {
 
 // Returns none if no pew fits.
 pub fn make(job: Job) -> Plan? {
+  claim if result is some(plan) {
+    every pew in plan.pews { can_be_built(pew, job) }
+  }
+
+  // These two hold because of the check below.
+  claim if result is some(plan) {
+    every pew in plan.pews { job.room.has_space_for(pew.footprint) }
+  }
+
+  claim if result is some(plan) { are_out_of_each_others_way(plan.pews, job.room.legroom) }
+
   proposal = try layout.best(job)
   pews = proposal.pews.map(pew => build(pew, proposal.catalogue, job))
   if not stand_clear(pews, job) { panic("the search put a pew where there's no space for it") }
@@ -28,11 +39,35 @@ pub fn make(job: Job) -> Plan? {
   Plan { grid: proposal.grid, pews }
 }
 
+pub spec fn can_be_built(pew: Pew, job: Job) -> Bool {
+  bench = pew.footprint.right - pew.footprint.left - 2 * job.design.end_width
+  bench == pew.seats * job.design.seat_width
+    and pew.footprint.back - pew.footprint.front == job.design.depth
+    and pew.seats >= job.design.min_seats
+    and pew.sections.sum() == bench
+    and every length in pew.sections { 0 < length <= job.sections.max_length }
+    and supports.holds_every_joint(pew.supports, pew.sections)
+    and supports.limits_spans(pew.supports, bench, job.design.max_span)
+}
+
+// No pew overlaps another, or another's legroom.
+pub spec fn are_out_of_each_others_way(pews: [Pew], legroom: Int) -> Bool {
+  every later in 0..pews.size {
+    every earlier in 0..later {
+      (a, b) = (pews[earlier].footprint, pews[later].footprint)
+      a.right <= b.left or a.back <= b.front - legroom
+    }
+  }
+}
+
 pub fn Plan.seats(self) -> Int { @pews.sum(pew => pew.seats) }
 
 pub fn Plan.rows(self) -> List<[Pew]> { @pews.chunks_by(pew => pew.footprint.front) }
 
 fn build(pew: rows.Pew, catalogue: Catalogue, job: Job) -> Pew {
+  proved require pew.is_made_to(job.design), catalogue.is_within(job.max_section_seats())
+  claim can_be_built(result, job)
+
   sections = catalogue.divide(pew.seats).map(seats => seats * job.design.seat_width)
   Pew {
     footprint: pew.footprint,
@@ -44,6 +79,14 @@ fn build(pew: rows.Pew, catalogue: Catalogue, job: Job) -> Pew {
 
 fn stand_clear(pews: [Pew], job: Job) -> Bool {
   for at, pew in pews {
+    invariant if every other in pews { can_be_built(other, job) } {
+      every later in 0..at {
+        every earlier in 0..later {
+          follows(pews[later].footprint, pews[earlier].footprint, job.room.legroom)
+        }
+      }
+    }
+
     if not job.room.has_space_for(pew.footprint) { return false }
     if at > 0 and not follows(pew.footprint, pews[at - 1].footprint, job.room.legroom) {
       return false

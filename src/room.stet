@@ -18,7 +18,7 @@ pub data Room {
   outline: Shape,
   features: List<Feature>,
   wall_clearance: Int,
-  legroom: Int,  // the clear floor in front of each pew
+  legroom: Size,  // the clear floor in front of each pew
 }
 
 pub fn Room.legroom_of(self, pew: Rect) -> Rect {

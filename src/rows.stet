@@ -6,8 +6,16 @@ import ./shape { Shape }
 
 pub data Pew { footprint: Rect, seats: Int }
 
+pub spec fn Pew.is_made_to(self, design: Design) -> Bool {
+  @seats >= design.min_seats
+    and @footprint.right - @footprint.left == @seats * design.seat_width + 2 * design.end_width
+    and @footprint.back - @footprint.front == design.depth
+}
+
 // The pews, from left to right, of the row whose front edge is at `front`.
 pub fn fill(room: Room, design: Design, front: Int) -> List<Pew> {
+  claim every pew in result { pew.is_made_to(design) }
+
   row = Rect { ..room.outline.bounds, front, back: front + design.depth }
   gaps_in(row, room).filter_map(gap => {
     seats = try design.seats_within(gap.width())
@@ -42,6 +50,8 @@ fn place(length: Int, gap: Rect, room: Room) -> Rect {
 // The stretches of the row that no edge comes too near. Since none crosses a boundary, each is
 // either all free, or all outside the room or inside a feature.
 fn gaps_in(row: Rect, room: Room) -> List<Rect> {
+  claim every gap in result { gap.front == row.front and gap.back == row.back }
+
   legroom = room.legroom_of(row)
   var cuts = cuts_by(room.outline, row, room.wall_clearance) + cuts_by(room.outline, legroom, 0)
   for feature in room.features {
