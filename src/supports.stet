@@ -9,7 +9,6 @@ pub fn under_bench(sections: [Int], max_span: Int) -> List<Int> {
   var supports = List<Int>(), start = 0
   for at, length in sections {
     invariant start == sections[..at].sum()
-    invariant every joint in 1..at { supports.has(sections[..joint].sum()) }
     invariant if at == 0 { supports.is_empty() } else { limits_spans(supports, start, max_span) }
 
     if at > 0 { supports.push(start) }

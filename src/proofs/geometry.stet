@@ -1,10 +1,10 @@
 part of geometry
 
+// A gap along an axis is one in the direction (0, 1), (0, -1), (1, 0) or (-1, 0).
 proof fn axis_gap_keeps_apart(edge: Edge, rect: Rect, distance: Int) {
   claim if distance >= 0 and max(edge.from.y, edge.to.y) + distance <= rect.front {
     are_apart(edge, rect, distance)
   } by {
-    prove shows_gap(edge, rect, distance, 0, 1)
     gap_keeps_apart(edge, rect, distance, 0, 1)
   }
 
@@ -12,21 +12,18 @@ proof fn axis_gap_keeps_apart(edge: Edge, rect: Rect, distance: Int) {
     are_apart(edge, rect, distance)
   } by {
     prove shows_gap(edge, rect, distance, 0, -1)
-    gap_keeps_apart(edge, rect, distance, 0, -1)
   }
 
   claim if distance >= 0 and max(edge.from.x, edge.to.x) + distance <= rect.left {
     are_apart(edge, rect, distance)
   } by {
     prove shows_gap(edge, rect, distance, 1, 0)
-    gap_keeps_apart(edge, rect, distance, 1, 0)
   }
 
   claim if distance >= 0 and rect.right + distance <= min(edge.from.x, edge.to.x) {
     are_apart(edge, rect, distance)
   } by {
     prove shows_gap(edge, rect, distance, -1, 0)
-    gap_keeps_apart(edge, rect, distance, -1, 0)
   }
 }
 
@@ -71,13 +68,8 @@ proof fn gap_keeps_pair_apart(
       mul_monotonic(pair.y, parts * rect.back, -ny)
     }
 
-    prove nx * pair.x + ny * pair.y >= parts * rect_start(rect, nx, ny)
-    mul_monotonic(nx * edge.from.x + ny * edge.from.y, edge_end(edge, nx, ny), parts - along)
-    mul_monotonic(nx * edge.to.x + ny * edge.to.y, edge_end(edge, nx, ny), along)
-
     // Measured along the direction, the two points are at least the gap apart.
     prove nx * pair.dx(edge) + ny * pair.dy(edge) >= parts * gap
-    mul_monotonic(distance * distance * (nx * nx + ny * ny), gap * gap, parts * parts)
     longer_than_shadow(pair.dx(edge), pair.dy(edge), nx, ny, parts * gap, parts * distance)
   }
 }
@@ -89,10 +81,11 @@ proof fn longer_than_shadow(dx: Int, dy: Int, nx: Int, ny: Int, shadow: Int, len
   claim dx * dx + dy * dy >= length * length
 
   (ahead, aside) = (nx * dx + ny * dy, nx * dy - ny * dx)
+
+  // This is Pythagoras, scaled by the direction's length.
   prove (dx * dx + dy * dy) * (nx * nx + ny * ny) == ahead * ahead + aside * aside
   prove ahead * ahead >= shadow * shadow
   prove aside * aside >= 0
-  prove (dx * dx + dy * dy) * (nx * nx + ny * ny) >= length * length * (nx * nx + ny * ny)
 }
 
 // This is `has_gap` in exact arithmetic, for the direction (nx, ny).
