@@ -1,5 +1,15 @@
 # Notes
 
+## Open questions about the spec
+- **Should a pew count if it has no straight path to an aisle?** The spec doesn't rule it out, and
+  people can often step around a pillar. So it's counted, and named in a warning with its seats. A
+  wheelchair space blocks a path too.
+- **Should seats be given up for fewer different parts?** They aren't. Parts only break a tie.
+- **Does the delivery limit include a pew's ends?** No: ends and supports are fitted on site.
+- **May a joint fall within a seat?** No: a section is a whole number of seats long.
+- **Must all rows line up?** They do. The room has one spacing and offset, across any aisle, and all
+  rows are straight and face one way. A transept needs a survey of its own.
+
 ## Rules that must always hold
 1. No pew stands outside the room, or in an aisle, an exit or a required clearance.
 2. A wheelchair space is never given up for seats.
@@ -8,3 +18,24 @@
 5. Every section fits the delivery length limit, and a pew's sections add up to that pew.
 6. Every joint has a support under it.
 7. The workshop list has exactly the parts for the pews on the plan.
+
+## Other rules
+- The estimator places the wheelchair spaces, and they're never moved or counted as seats.
+- A clearance is a straight-line distance in every direction, and a pew may stand exactly at it. An
+  aisle has none, so draw it as wide as it has to be.
+- Legroom may lie in an aisle or a clearance, but not in an obstacle or a wheelchair space.
+- If seats and work tie, fewer sizes win, then sizes that are more alike, then wider spacing, and
+  then the smaller offset.
+- Offsets begin where a row first has its legroom and clearance from the very front of the outline.
+- A pew with an aisle at just one end stands against it. Any other stands as near the middle of the
+  room as it can.
+- One-seat sections are used only if no larger sizes can make all the pews.
+- A section has the fewest supports that `max_span` allows, evenly spaced.
+- A circle's odd diameter is rounded up.
+- A survey is refused if it has an unknown field, a polygon that crosses itself, a feature whose
+  bounding box and clearance are wholly outside the room, a wheelchair space that isn't on open
+  floor, a spacing under the depth plus the legroom, or a delivery limit under one seat.
+- Coordinates are within 250 m of 0, and the pew's measurements, clearances, spacings and delivery
+  limit are at most 20 m. Seat width, depth, span, legroom and exit clearance are at least 200 mm,
+  which catches other units.
+- The floor plan is a sketch of at most 150 columns. The list of pews has the exact places.
