@@ -75,7 +75,7 @@ A point is `[x, y]`, with x to the right and y toward the back. Rows run along x
 | `clearances` | The `legroom` in front of a pew, and its least distance from a `wall`, `pillar`, `obstacle`, `exit` and `wheelchair_space`. All six are needed |
 | `pew` | `seat_width`, `depth`, each end's `end_width`, the `max_span` between supports, and the `min_seats` in a pew (default 2) |
 | `row_spacing` | The `min` and `max` from one row's front to the next, and the `step` between the spacings and offsets to try (default 10) |
-| `sections` | The delivery limit, `max_length`, and a `setup_cost` (default 10): another size is used only if it saves more than that many sections |
+| `sections` | The delivery limit, `max_length`, and a `setup_cost` (default 10): another size is used only if it's needed, or saves more than that many sections |
 
 An area is `{"rectangle": [corner, opposite corner]}`, `{"circle": {"at": point, "diameter": 600}}`
 or `{"polygon": [point, point, point, …]}`.
