@@ -43,7 +43,9 @@ pub fn random_room(seed: u32) -> Room {
     })
   }
 
-  Room { outline: Shape(corners), features, wall_clearance: 100 * rng.below(3), legroom: 400 }
+  // The wall clearance is sometimes more than the legroom, and sometimes less.
+  wall_clearance = [0, 0, 100, 200, 450, 650][rng.below(6)]
+  Room { outline: Shape(corners), features, wall_clearance, legroom: 200 + 50 * rng.below(11) }
 }
 
 fn random_point(edit rng: random.Rng, origin: Point, spread: Int, grid: Int) -> Point {
@@ -53,11 +55,13 @@ fn random_point(edit rng: random.Rng, origin: Point, spread: Int, grid: Int) -> 
   }
 }
 
+// With 400 mm of legroom, this tries spacings of 900, 950 and 1000 mm.
 pub fn plain_job(room: Room) -> Job {
+  tightest = plain_design.depth + room.legroom
   Job {
     room,
     design: plain_design,
-    spacing: Spacing { min: 900, max: 1000, step: 50 },
+    spacing: Spacing { min: tightest, max: tightest + 100, step: 50 },
     sections: Sections { max_length: 2400 },
   }
 }

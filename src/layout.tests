@@ -1,4 +1,5 @@
 import ./fixtures { block, hall, plain_job, random_room }
+import ./room { Room }
 
 fn layout_of(job: Job) -> Layout { best(job) else panic("no pew fits") }
 
@@ -12,6 +13,15 @@ test "rows close up to gain a row, and spread out when that loses no seat" {
 test "the rows move back to clear a chancel" {
   layout = layout_of(plain_job(hall(2100, 2050, [block(:obstacle, 0, 0, 2100, 250)])))
   expect layout.pews.map(pew => pew.footprint.front) == [650, 1550]
+}
+
+test "offsets begin at the legroom or the wall clearance, whichever is larger" {
+  // Each room is just deep enough for one row, at a place that's off the other number's steps.
+  far_from_walls = Room { ..hall(4000, 1746), wall_clearance: 623 }
+  expect layout_of(plain_job(far_from_walls)).grid.first == 623
+
+  long_legs = Room { ..hall(4000, 1223), wall_clearance: 100, legroom: 623 }
+  expect layout_of(plain_job(long_legs)).grid.first == 623
 }
 
 test "of two layouts with the same seats, the one with fewer different parts wins" {
@@ -35,7 +45,7 @@ test "there's no layout if no pew fits, even if one would in a wheelchair space"
 test "no spacing and offset has more seats" (seed: u32) {
   job = plain_job(random_room(seed))
   var most_seats = 0
-  for spacing in [900, 950, 1000] {
+  for spacing in [500, 550, 600].map(rest => job.room.legroom + rest) {
     for offset in 0..spacing by 50 {
       var seats = 0
       for front in job.room.outline.bounds.front + offset..9000 by spacing {

@@ -2,6 +2,7 @@ import ./design { Design }
 import ./fixtures { block, hall, plain_job, random_room }
 import ./job { Sections, Spacing }
 import ./measure
+import ./room { Room }
 
 test "a long pew is made of sections, with a support at each joint" {
   plan = make(plain_job(hall(3600, 900))) else panic("no pew fits")
@@ -28,6 +29,14 @@ test "the final check refuses pews that are in a wheelchair space or in each oth
   expect not stand_clear([pew_at(0, 400), pew_at(1100, 400), pew_at(0, 1299)], job)
 }
 
+test "the final check asks for the room's own legroom" {
+  legroom = each(250, 700)
+  job = plain_job(Room { ..hall(5000, 5000), legroom })
+  expect stand_clear([pew_at(0, legroom), pew_at(0, 2 * legroom + 500)], job)
+  expect not stand_clear([pew_at(0, legroom - 1)], job)
+  expect not stand_clear([pew_at(0, legroom), pew_at(0, 2 * legroom + 499)], job)
+}
+
 type Short = Int where 200 <= it <= 600
 type Long = Int where 600 <= it <= 3000
 
@@ -43,13 +52,13 @@ test "every plan keeps the rules" (
   plan = make(Job {
     room,
     design: Design { seat_width, depth, end_width, max_span },
-    spacing: Spacing { min: depth + 400, max: depth + 600, step: 70 },
+    spacing: Spacing { min: depth + room.legroom, max: depth + room.legroom + 200, step: 70 },
     sections: Sections { max_length },
   }) else panic("no pew fits")
 
   for pew in plan.pews {
     expect measure.is_allowed(pew.footprint, room)
-    with_legroom = Rect { ..pew.footprint, front: pew.footprint.back - depth - 400 }
+    with_legroom = Rect { ..pew.footprint, front: pew.footprint.back - depth - room.legroom }
     expect plan.pews.count(other => other.footprint.overlaps(with_legroom)) == 1
 
     expect pew.footprint.width() == pew.sections.sum() + 2 * Int(end_width)

@@ -31,6 +31,35 @@ test "every feature is read, with the clearance for its kind" {
     ]
 }
 
+test "each clearance is read as it's given, up to the largest" (
+  legroom: Dimension,
+  exit: Dimension,
+  wall: Allowance,
+  pillar: Allowance,
+  obstacle: Allowance,
+  wheelchair_space: Allowance,
+) {
+  var survey = json.decode<Survey>(chapel)
+  survey.clearances = Clearances { legroom, wall, pillar, obstacle, exit, wheelchair_space }
+  survey.row_spacing = Spacing { min: 20_000, max: 20_000 }
+  if legroom + survey.pew.depth > 20_000 {
+    expect parse(json.encode(survey)) fails Invalid { .. }
+    return
+  }
+
+  room = parse(json.encode(survey)).room
+  expect room.legroom == legroom and room.wall_clearance == wall
+  expect room.features.map(feature => feature.clearance)
+    == [0, 0, exit, exit, obstacle, pillar, pillar, wheelchair_space, wheelchair_space]
+}
+
+test "a circle's odd diameter is rounded up" {
+  (diameter, radius) = each((1, 1), (599, 300), (600, 300), (601, 301))
+  room = parse(chapel.replace(`"diameter": 600`, "\"diameter\": {diameter}")).room
+  expect room.features.filter(feature => feature.kind == :pillar).map(pillar => pillar.shape.radius)
+    == [radius, radius]
+}
+
 test "a polygon may repeat a corner, but not cross itself" {
   expect verdict("[0, 5000]]", "[0, 5000], [0, 5000], [2500, 0]]") == "accepted"
   expect verdict("[12000, 11000], [0, 11000]", "[0, 11000], [12000, 11000]")
