@@ -1,5 +1,8 @@
 // These tests run the real main on a simulated machine.
 import server/scenarios { CommandResult, run_command }
+import ./geometry { Rect }
+import ./printout { Printout }
+import ./sketch { Sketch }
 
 const chapel: Str = embed "../examples/chapel.json"
 
@@ -79,5 +82,36 @@ test "exits with 2 if the survey is missing or wrong" with scenarios {
       == CommandResult { exit_code: 2, stderr: "pews: \"x\": no such file or folder\n" }
     expect run_command("-", input: `{}`)
       == CommandResult { exit_code: 2, stderr: "pews: outline: is needed\n" }
+  })
+}
+
+// Gives the command a random survey's text, and passes on what it prints. Returns without a check
+// if no pew fits.
+fn check_report(seed: u32, check: fn(Sketch, Printout)) {
+  drawn = sketch.draw(seed)
+  with_tool(() => {
+    run = run_command("-", input: drawn.text())
+    if run.exit_code == 1 { return }
+    expect (run.exit_code, run.stderr) == (0, "")
+    check(drawn, Printout(run.stdout))
+  })
+}
+
+fn footprint(pew: printout.Pew, drawn: Sketch) -> Rect {
+  Rect { left: pew.x, right: pew.x + pew.length, front: pew.y, back: pew.y + drawn.pew.depth }
+}
+
+test "the printed pews keep the survey's own clearances and legroom" (seed: u32) with scenarios {
+  check_report(seed, (drawn, printed) => {
+    floor = drawn.floor()
+    places = printed.pews.map(pew => footprint(pew, drawn))
+    for place in places {
+      expect floor.allows(place)
+
+      with_legroom = Rect { ..place, front: place.front - drawn.clearances.legroom }
+      expect places.count(other => other.overlaps(with_legroom)) == 1
+    }
+
+    expect printed.wheelchair_spaces == drawn.wheelchair_spaces.size
   })
 }

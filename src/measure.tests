@@ -4,31 +4,61 @@ import ./geometry { Point, Rect }
 import ./room { Room }
 import ./shape { Shape }
 
+// A polygon, a line or a point, and everything within `radius` of it.
+pub data Figure { corners: List<Point>, radius: Int = 0 }
+
+// Something that pews keep `clearance` from. Feet can't go in it either, if it's solid.
+pub data Hazard { figure: Figure, clearance: Int, is_solid: Bool }
+
+pub data Floor { outline: Figure, wall_clearance: Int, legroom: Int, hazards: List<Hazard> }
+
 // The first three rules of NOTES.md, for one pew.
-pub fn is_allowed(pew: Rect, room: Room) -> Bool {
-  legroom = Rect { ..pew, front: pew.front - room.legroom, back: pew.front }
-  keeps_away(pew, room.outline, room.wall_clearance, inside: true)
-    and keeps_away(legroom, room.outline, 0, inside: true)
-    and room.features.all(feature => {
-      keeps_away(pew, feature.shape, feature.clearance)
-        and (feature.kind is :aisle | :exit or keeps_away(legroom, feature.shape, 0))
-    })
+pub fn Floor.allows(self, pew: Rect) -> Bool {
+  keeps_away(pew, @outline, @wall_clearance, inside: true)
+    and @hazards.all(hazard => keeps_away(pew, hazard.figure, hazard.clearance))
+    and @is_open(Rect { ..pew, front: pew.front - @legroom, back: pew.front })
 }
 
-fn keeps_away(rect: Rect, shape: Shape, clearance: Int, inside: Bool = false) -> Bool {
-  winds_around(shape, rect) == inside and shape.edges.all(edge => {
-    not enters(edge.from, edge.to, rect)
-      and reaches(edge_to_rect(edge.from, edge.to, rect), shape.radius + clearance)
-  })
+pub fn Floor.is_open(self, rect: Rect) -> Bool {
+  keeps_away(rect, @outline, 0, inside: true)
+    and @hazards.all(hazard => not hazard.is_solid or keeps_away(rect, hazard.figure, 0))
+}
+
+pub fn is_allowed(pew: Rect, room: Room) -> Bool {
+  Floor {
+    outline: figure_of(room.outline),
+    wall_clearance: room.wall_clearance,
+    legroom: room.legroom,
+    hazards: room.features.map(feature => Hazard {
+      figure: figure_of(feature.shape),
+      clearance: feature.clearance,
+      is_solid: feature.kind is not :aisle | :exit,
+    }),
+  }.allows(pew)
+}
+
+fn figure_of(shape: Shape) -> Figure {
+  Figure { corners: shape.edges.map(edge => edge.from), radius: shape.radius }
+}
+
+pub fn keeps_away(rect: Rect, figure: Figure, clearance: Int, inside: Bool = false) -> Bool {
+  for at, from in figure.corners {
+    to = figure.corners[(at + 1) % figure.corners.size]
+    if enters(from, to, rect) { return false }
+    if not reaches(edge_to_rect(from, to, rect), figure.radius + clearance) { return false }
+  }
+
+  winds_around(figure.corners, rect) == inside
 }
 
 // Seen from inside a polygon, its edges add up to a full turn. From outside, they cancel.
-fn winds_around(shape: Shape, rect: Rect) -> Bool {
+fn winds_around(corners: [Point], rect: Rect) -> Bool {
   (x, y) = (F64(rect.left + rect.right) / 2.0, F64(rect.front + rect.back) / 2.0)
   var angle = 0.0
-  for edge in shape.edges {
-    (ax, ay) = (F64(edge.from.x) - x, F64(edge.from.y) - y)
-    (bx, by) = (F64(edge.to.x) - x, F64(edge.to.y) - y)
+  for at, from in corners {
+    to = corners[(at + 1) % corners.size]
+    (ax, ay) = (F64(from.x) - x, F64(from.y) - y)
+    (bx, by) = (F64(to.x) - x, F64(to.y) - y)
     angle += (ax * by - ay * bx).atan2(ax * bx + ay * by)
   }
 

@@ -1,0 +1,53 @@
+// Reads a printed report back, as the estimator or the workshop would.
+
+pub data Printout {
+  seats: Int,
+  pew_count: Int,
+  wheelchair_spaces: Int,
+  rows: Int,
+  spacing: Int,
+  pews: List<Pew>,
+}
+
+pub data Pew {
+  name: Text,
+  x: Int,
+  y: Int,
+  length: Int,
+  seats: Int,
+  sections: List<Int>,
+  supports: List<Int>,
+}
+
+pub fn Printout.new(report: Str) -> Printout {
+  counts = lines_under("SEAT COUNT", report)
+  [seats, pew_count, wheelchair_spaces] = numbers_in(counts[0]) else panic("no totals")
+  [rows, spacing] = numbers_in(counts[1]) else panic("no spacing")
+  pews = lines_under("PEWS", report)[2..].map(read_pew)
+  Printout { seats, pew_count, wheelchair_spaces, rows, spacing, pews }
+}
+
+fn lines_under(heading: Str, report: Str) -> List<Str> {
+  (_, some(rest)) = report.cut_text("\n{heading}\n") else panic("a heading is missing")
+  rest.cut_text("\n\n").0.lines()
+}
+
+fn read_pew(line: Str) -> Pew {
+  packed = line.replace(" + ", ",").replace(", ", ",")
+  [name, x, y, length, seats, sections, supports] = packed.words().list() else panic("not a pew")
+  Pew {
+    name,
+    x: number(x),
+    y: number(y),
+    length: number(length),
+    seats: number(seats),
+    sections: sections.split(',').map(number),
+    supports: if supports == "-" { [] } else { supports.split(',').map(number) },
+  }
+}
+
+fn number(word: Str) -> Int { word.to_int() else panic("not a number") }
+
+fn numbers_in(line: Str) -> List<Int> {
+  line.words().filter_map(word => word.trim_chars(",").to_int())
+}
