@@ -115,3 +115,72 @@ test "the printed pews keep the survey's own clearances and legroom" (seed: u32)
     expect printed.wheelchair_spaces == drawn.wheelchair_spaces.size
   })
 }
+
+test "the printed pews are whole seats, in supported sections that fit the door" (seed: u32)
+    with scenarios {
+  check_report(seed, (drawn, printed) => {
+    design = drawn.pew
+    for pew in printed.pews {
+      bench = pew.length - 2 * design.end_width
+      expect pew.seats >= design.min_seats and pew.seats * design.seat_width == bench
+      expect pew.sections.sum() == bench
+      for at, length in pew.sections {
+        expect 0 < length <= drawn.sections.max_length and length % design.seat_width == 0
+        expect at == 0 or pew.supports.has(pew.sections[..at].sum())
+      }
+
+      expect spans(pew.supports, bench).all(span => 0 < span <= design.max_span)
+    }
+
+    expect printed.seats == printed.pews.sum(pew => pew.seats)
+    expect printed.pew_count == printed.pews.size
+    expect printed.rows == Set.of(printed.pews.map(pew => pew.y)).size
+  })
+}
+
+fn spans(supports: [Int], length: Int) -> List<Int> {
+  stops = [0] + supports + [length]
+  List.filled_by(stops.size - 1, at => stops[at + 1] - stops[at])
+}
+
+test "the workshop's parts make the printed pews, with none left over" (seed: u32) with scenarios {
+  check_report(seed, (drawn, printed) => {
+    var stock = Map.of(printed.sections, section => (section.length, section))
+    expect stock.size == printed.sections.size <= 3
+
+    for pew in printed.pews {
+      var supports = List<Int>(), start = 0
+      for length in pew.sections {
+        edit section = stock.get(length) else panic("a section isn't on the list")
+        section.count -= 1
+        if start > 0 { supports.push(start) }
+        supports += section.supports.map(offset => start + offset)
+        start += length
+      }
+
+      expect pew.supports == supports
+    }
+
+    expect stock.all((_, section) => section.count == 0)
+
+    var others = Map<Text, Int>()
+    for pew in printed.pews {
+      for part in ["left end", "right end"] { others.increment(part) }
+      for _ in pew.supports { others.increment("support") }
+    }
+
+    expect printed.other_parts == others
+  })
+}
+
+test "a listed section has the fewest supports, evenly spaced" (seed: u32) with scenarios {
+  check_report(seed, (drawn, printed) => {
+    for section in printed.sections {
+      expect section.count > 0 and section.seats * drawn.pew.seat_width == section.length
+      expect section.supports.size * drawn.pew.max_span < section.length
+
+      stretches = spans(section.supports, section.length).sorted()
+      expect stretches[stretches.size - 1] - stretches[0] <= 1
+    }
+  })
+}

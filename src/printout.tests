@@ -6,8 +6,13 @@ pub data Printout {
   wheelchair_spaces: Int,
   rows: Int,
   spacing: Int,
+  sections: List<Section>,
+  other_parts: Map<Text, Int>,
   pews: List<Pew>,
 }
+
+// A line of the workshop list.
+pub data Section { count: Int, seats: Int, length: Int, supports: List<Int> }
 
 pub data Pew {
   name: Text,
@@ -23,13 +28,29 @@ pub fn Printout.new(report: Str) -> Printout {
   counts = lines_under("SEAT COUNT", report)
   [seats, pew_count, wheelchair_spaces] = numbers_in(counts[0]) else panic("no totals")
   [rows, spacing] = numbers_in(counts[1]) else panic("no spacing")
+
+  var sections = List<Section>(), other_parts = Map<Text, Int>()
+  for line in lines_under("WORKSHOP LIST", report)[1..] {
+    if line.contains("section") {
+      sections.push(read_section(line))
+    } else {
+      (count, some(part)) = line.trim().cut(' ') else panic("not a part")
+      other_parts.get_or_insert(part.trim(), 0) += number(count)
+    }
+  }
+
   pews = lines_under("PEWS", report)[2..].map(read_pew)
-  Printout { seats, pew_count, wheelchair_spaces, rows, spacing, pews }
+  Printout { seats, pew_count, wheelchair_spaces, rows, spacing, sections, other_parts, pews }
 }
 
 fn lines_under(heading: Str, report: Str) -> List<Str> {
   (_, some(rest)) = report.cut_text("\n{heading}\n") else panic("a heading is missing")
   rest.cut_text("\n\n").0.lines()
+}
+
+fn read_section(line: Str) -> Section {
+  numbers = numbers_in(line.replace("-seat", " seat"))
+  Section { count: numbers[0], seats: numbers[1], length: numbers[2], supports: numbers[3..] }
 }
 
 fn read_pew(line: Str) -> Pew {
