@@ -1,3 +1,5 @@
+import ./model { fewest_sections }
+
 fn choice_for(pews: [Int], largest: Int, setup_cost: Int) -> Choice {
   var demand = Demand {}
   demand.add(pews)
@@ -24,19 +26,6 @@ test "a pew is divided into the fewest sections, and evenly if there's a choice"
   expect choice_for([1, 1, 3, 3, 5, 5, 6], 5, 0).catalogue.divide(6) == [3, 3]
   expect choice_for([7], 6, 0).catalogue.divide(7) == [4, 3]
   expect choice_for([3], 1, 0).catalogue.divide(3) == [1, 1, 1]
-}
-
-// Tries every number of sections of each size.
-fn fewest_sections(seats: Int, a: Int, b: Int, c: Int) -> Int? {
-  var counts = List<Int>()
-  for of_a in 0..=seats / a {
-    for of_b in 0..=(seats - of_a * a) / b {
-      rest = seats - of_a * a - of_b * b
-      if rest % c == 0 { counts.push(of_a + of_b + rest / c) }
-    }
-  }
-
-  counts.min()
 }
 
 type PewSeats = Int where 1 <= it <= 24

@@ -1,6 +1,7 @@
 // These tests run the real main on a simulated machine.
 import server/scenarios { CommandResult, run_command }
 import ./geometry { Rect }
+import ./model
 import ./printout { Printout }
 import ./sketch { Sketch }
 
@@ -85,13 +86,13 @@ test "exits with 2 if the survey is missing or wrong" with scenarios {
   })
 }
 
-// Gives the command a random survey's text, and passes on what it prints. Returns without a check
-// if no pew fits.
+// Gives the command a random survey's text, and passes on what it prints. The command may only give
+// up if the model does.
 fn check_report(seed: u32, check: fn(Sketch, Printout)) {
   drawn = sketch.draw(seed)
   with_tool(() => {
     run = run_command("-", input: drawn.text())
-    if run.exit_code == 1 { return }
+    if run.exit_code == 1 and model.best(drawn) is none { return }
     expect (run.exit_code, run.stderr) == (0, "")
     check(drawn, Printout(run.stdout))
   })
@@ -182,5 +183,26 @@ test "a listed section has the fewest supports, evenly spaced" (seed: u32) with 
       stretches = spans(section.supports, section.length).sorted()
       expect stretches[stretches.size - 1] - stretches[0] <= 1
     }
+  })
+}
+
+test "the printed layout is the one that a plain search finds best" (seed: u32) with scenarios {
+  set_time_limit(120s)
+  check_report(seed, (drawn, printed) => {
+    sizes = printed.sections.map(section => section.seats).sorted()
+    work = printed.sections.sum(section => section.count + drawn.sections.setup_cost)
+    expect model.best(drawn) == model.Layout {
+      spacing: printed.spacing,
+      pews: printed.pews.map(pew => model.Pew { x: pew.x, y: pew.y, seats: pew.seats }),
+      effort: (work, sizes.size, sizes[sizes.size - 1] - sizes[0]),
+    }
+  })
+}
+
+test "the warning names just the pews with no straight way in" (seed: u32) with scenarios {
+  check_report(seed, (drawn, printed) => {
+    cut_off = printed.pews.filter(pew => not model.has_way_in(footprint(pew, drawn), drawn))
+    expect printed.cut_off_pews == cut_off.map(pew => pew.name)
+    expect printed.cut_off_seats == cut_off.sum(pew => pew.seats)
   })
 }

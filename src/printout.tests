@@ -6,6 +6,8 @@ pub data Printout {
   wheelchair_spaces: Int,
   rows: Int,
   spacing: Int,
+  cut_off_seats: Int,
+  cut_off_pews: List<Text>,
   sections: List<Section>,
   other_parts: Map<Text, Int>,
   pews: List<Pew>,
@@ -39,8 +41,23 @@ pub fn Printout.new(report: Str) -> Printout {
     }
   }
 
-  pews = lines_under("PEWS", report)[2..].map(read_pew)
-  Printout { seats, pew_count, wheelchair_spaces, rows, spacing, sections, other_parts, pews }
+  has_warning = counts.size > 2
+  Printout {
+    seats,
+    pew_count,
+    wheelchair_spaces,
+    rows,
+    spacing,
+    cut_off_seats: if has_warning { numbers_in(counts[2])[0] } else { 0 },
+    cut_off_pews: if has_warning {
+      counts[3..].join(" ").words().map(name => "{name}")
+    } else {
+      []
+    },
+    sections,
+    other_parts,
+    pews: lines_under("PEWS", report)[2..].map(read_pew),
+  }
 }
 
 fn lines_under(heading: Str, report: Str) -> List<Str> {

@@ -1,0 +1,127 @@
+// Lays out a survey slowly and plainly, by README.md and NOTES.md and with the tape measure alone.
+import ./geometry { Rect }
+import ./measure { Floor }
+import ./sketch { Sketch }
+
+pub data Pew { x: Int, y: Int, seats: Int }
+
+// The work of making the sections, the number of sizes, and how far apart they are in seats.
+pub type Effort = (Int, Int, Int)
+
+pub data Layout { spacing: Int, pews: List<Pew>, effort: Effort }
+
+pub fn best(drawn: Sketch) -> Layout? {
+  floor = drawn.floor()
+  bounds = bounds_of(floor)
+  start = bounds.front + max(drawn.clearances.legroom, drawn.clearances.wall)
+
+  var rows = Map<Int, List<Pew>>(), trials = List<(Int, Int, List<Pew>)>()
+  for spacing in drawn.row_spacing.min..=drawn.row_spacing.max by drawn.row_spacing.step {
+    for offset in 0..spacing by drawn.row_spacing.step {
+      var pews = List<Pew>()
+      for y in start + offset..bounds.back by spacing {
+        pews += rows.get_or_insert_by(y, () => row(drawn, floor, y))
+      }
+
+      if not pews.is_empty() { trials.push((spacing, offset, pews)) }
+    }
+  }
+
+  most_seats = try trials.map(((_, _, pews)) => pews.sum(pew => pew.seats)).max()
+  fullest = trials.filter(((_, _, pews)) => pews.sum(pew => pew.seats) == most_seats)
+  (spacing, _, pews) =
+    try fullest.min_by(((spacing, offset, pews)) => (least_effort(pews, drawn), -spacing, offset))
+  Layout { spacing, effort: least_effort(pews, drawn), pews }
+}
+
+fn bounds_of(floor: Floor) -> Rect {
+  (xs, ys) = (floor.outline.corners.map(at => at.x), floor.outline.corners.map(at => at.y))
+  Rect {
+    left: xs.min() else 0,
+    right: xs.max() else 0,
+    front: ys.min() else 0,
+    back: ys.max() else 0,
+  }
+}
+
+// Tries the floor once in every pew's length, and widens each free spot as far as it goes.
+fn row(drawn: Sketch, floor: Floor, y: Int) -> List<Pew> {
+  (design, bounds) = (drawn.pew, bounds_of(floor))
+  var pews = List<Pew>(), done = bounds.left
+  for x in bounds.left..bounds.right by design.min_seats * design.seat_width {
+    spot = Rect { left: x, right: x + 1, front: y, back: y + design.depth }
+    if x < done or not floor.allows(spot) { continue }
+
+    gap = widened(spot, bounds, rect => floor.allows(rect))
+    done = gap.right
+    seats = (gap.right - gap.left - 2 * design.end_width) / design.seat_width
+    if seats < design.min_seats { continue }
+
+    length = seats * design.seat_width + 2 * design.end_width
+    has_aisle_on_left = meets_aisle(Rect { ..gap, left: gap.left - 1 }, drawn)
+    has_aisle_on_right = meets_aisle(Rect { ..gap, right: gap.right + 1 }, drawn)
+    wanted = if has_aisle_on_left == has_aisle_on_right {
+      (bounds.left + bounds.right - length).floor_div(2)
+    } else if has_aisle_on_left {
+      bounds.left
+    } else {
+      bounds.right
+    }
+
+    pews.push(Pew { x: wanted.clamp(gap.left, gap.right - length), y, seats })
+  }
+
+  pews
+}
+
+// Moves each end of the rectangle outward, in ever smaller strides.
+fn widened(start: Rect, bounds: Rect, fits: fn(Rect) -> Bool) -> Rect {
+  var rect = start, stride = bounds.right - bounds.left
+  while stride > 0 {
+    while fits(Rect { ..rect, left: rect.left - stride }) { rect.left -= stride }
+    while fits(Rect { ..rect, right: rect.right + stride }) { rect.right += stride }
+    stride /= 2
+  }
+
+  rect
+}
+
+fn meets_aisle(rect: Rect, drawn: Sketch) -> Bool {
+  drawn.aisles.any(aisle => not measure.keeps_away(rect, aisle.figure(), 0))
+}
+
+pub fn has_way_in(pew: Rect, drawn: Sketch) -> Bool {
+  floor = drawn.floor()
+  legroom = Rect { ..pew, front: pew.front - drawn.clearances.legroom, back: pew.front }
+  meets_aisle(widened(legroom, bounds_of(floor), rect => floor.is_open(rect)), drawn)
+}
+
+fn least_effort(pews: [Pew], drawn: Sketch) -> Effort {
+  var options = List<(Bool, Effort)>()  // One-seat sections come last, whatever they save.
+  for a in 1..=drawn.sections.max_length / drawn.pew.seat_width {
+    for b in 1..=a {
+      for c in 1..=b {
+        counts = pews.filter_map(pew => fewest_sections(pew.seats, a, b, c))
+        if counts.size < pews.size { continue }
+
+        sizes = Set.of([a, b, c]).size
+        options.push((c == 1, (counts.sum() + sizes * drawn.sections.setup_cost, sizes, a - c)))
+      }
+    }
+  }
+
+  (options.min() else panic("one-seat sections make any pew")).1
+}
+
+// Tries every number of sections of each size.
+pub fn fewest_sections(seats: Int, a: Int, b: Int, c: Int) -> Int? {
+  var counts = List<Int>()
+  for of_a in 0..=seats / a {
+    for of_b in 0..=(seats - of_a * a) / b {
+      rest = seats - of_a * a - of_b * b
+      if rest % c == 0 { counts.push(of_a + of_b + rest / c) }
+    }
+  }
+
+  counts.min()
+}
