@@ -73,6 +73,10 @@ test "a feature that has no area or isn't in the room is refused" {
   expect verdict("[6750, 11000]", "[5250, 11000]") == "aisles[0]: has no area"
   expect verdict("[10000, 6500]", "[100000, 6500]") == "pillars[1]: is outside the outline"
   expect verdict("[10000, 6500]", "[12000, 6500]") == "accepted"
+
+  // The wall is at 12000, and this pillar's radius and clearance come to 400.
+  expect verdict("[10000, 6500]", "[12400, 6500]") == "accepted"
+  expect verdict("[10000, 6500]", "[12401, 6500]") == "pillars[1]: is outside the outline"
 }
 
 test "a wheelchair space that couldn't be used is refused" {
@@ -96,6 +100,33 @@ test "a missing clearance, a misspelled name or a length in inches is refused" {
   expect verdict(`"exit": 1200,`, "") == "clearances.exit: is needed"
   expect verdict("pillars", "pilars").starts_with("pilars: ")
   expect verdict(`"seat_width": 500`, `"seat_width": 20`) == "pew.seat_width: must be 200 to 20000"
+}
+
+test "a length is refused just outside its limits" {
+  (field, given, least) = each(
+    ("pew.seat_width", 500, 200),
+    ("pew.depth", 500, 200),
+    ("pew.end_width", 45, 0),
+    ("pew.max_span", 1200, 200),
+    ("clearances.legroom", 400, 200),
+    ("clearances.wall", 100, 0),
+    ("clearances.pillar", 100, 0),
+    ("clearances.obstacle", 600, 0),
+    ("clearances.exit", 1200, 200),
+    ("clearances.wheelchair_space", 0, 0),
+    ("row_spacing.max", 1000, 200),
+    ("sections.max_length", 2400, 200),
+  )
+
+  name = field.cut('.').1 else panic("not a path")
+  expect verdict("\"{name}\": {given}", "\"{name}\": {each(least - 1, 20_001)}")
+    == "{field}: must be {least} to 20000"
+}
+
+test "a coordinate may be 250 m from 0, and no more" {
+  expect verdict("[0, 11000]", "[-250000, 250000]") == "accepted"
+  expect verdict("[0, 11000]", "[-250001, 11000]") == "outline[4][0]: must be -250000 to 250000"
+  expect verdict("[0, 11000]", "[0, 250001]") == "outline[4][1]: must be -250000 to 250000"
 }
 
 test "a damaged file doesn't cause a panic" (position: u16, byte: u8) {

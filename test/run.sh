@@ -26,3 +26,10 @@ code=0
 "$PROGRAM" missing.json 2> message || code=$?
 test "$code" = 2
 grep -q 'no such file or folder' message
+
+if [ -c /dev/full ]; then
+  code=0
+  "$PROGRAM" hall.json > /dev/full 2> message || code=$?
+  test "$code" = 3
+  grep -q 'the output is incomplete' message
+fi
