@@ -18,8 +18,9 @@ pub type Catalogue {
   fewest: List<Int?>,             // the fewest sections that make each number of seats, if any can
 }
 
+// The 3 is the README's promise, so it doesn't follow `max_sizes`.
 pub spec fn Catalogue.is_within(self, largest: Int) -> Bool {
-  every size in @sizes { 1 <= size <= largest }
+  @sizes.size <= 3 and every size in @sizes { 1 <= size <= largest }
 }
 
 // Lower is better, and earlier fields count first.

@@ -25,6 +25,8 @@ pub fn make(job: Job) -> Plan? {
     every pew in plan.pews { can_be_built(pew, job) }
   }
 
+  claim if result is some(plan) { has_at_most_three_sizes(plan.pews) }
+
   // These two hold because of the check below.
   claim if result is some(plan) {
     every pew in plan.pews { job.room.has_space_for(pew.footprint) }
@@ -46,8 +48,29 @@ pub spec fn can_be_built(pew: Pew, job: Job) -> Bool {
     and pew.seats >= job.design.min_seats
     and pew.sections.sum() == bench
     and every length in pew.sections { 0 < length <= job.sections.max_length }
+    and every length in pew.sections { length % job.design.seat_width == 0 }
     and supports.holds_every_joint(pew.supports, pew.sections)
     and supports.limits_spans(pew.supports, bench, job.design.max_span)
+}
+
+pub spec fn has_at_most_three_sizes(pews: [Pew]) -> Bool {
+  any sizes: ThreeLengths {
+    every pew in pews { sizes.can_make(pew) }
+  }
+}
+
+spec data ThreeLengths { a: Int, b: Int, c: Int }
+
+spec fn ThreeLengths.can_make(self, pew: Pew) -> Bool {
+  every length in pew.sections { length == @a or length == @b or length == @c }
+}
+
+spec fn lengths_in(catalogue: Catalogue, seat_width: Int) -> ThreeLengths {
+  ThreeLengths {
+    a: (catalogue.sizes.get(0) else 0) * seat_width,
+    b: (catalogue.sizes.get(1) else 0) * seat_width,
+    c: (catalogue.sizes.get(2) else 0) * seat_width,
+  }
 }
 
 // No pew overlaps another, or another's legroom.
@@ -67,6 +90,7 @@ pub fn Plan.rows(self) -> List<[Pew]> { @pews.chunks_by(pew => pew.footprint.fro
 fn build(pew: rows.Pew, catalogue: Catalogue, job: Job) -> Pew {
   proved require pew.is_made_to(job.design), catalogue.is_within(job.max_section_seats())
   claim can_be_built(result, job)
+  claim lengths_in(catalogue, job.design.seat_width).can_make(result)
 
   sections = catalogue.divide(pew.seats).map(seats => seats * job.design.seat_width)
   Pew {
