@@ -51,6 +51,7 @@ pub spec fn can_be_built(pew: Pew, job: Job) -> Bool {
     and every length in pew.sections { length % job.design.seat_width == 0 }
     and supports.holds_every_joint(pew.supports, pew.sections)
     and supports.limits_spans(pew.supports, bench, job.design.max_span)
+    and pew.supports == supports.assembled(pew.sections, job.design.max_span)
 }
 
 pub spec fn has_at_most_three_sizes(pews: [Pew]) -> Bool {

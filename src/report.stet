@@ -4,7 +4,6 @@ import ./floor_plan
 import ./job { Job }
 import ./plan { Plan }
 import ./rows
-import ./supports
 import ./workshop
 
 pub fn write(plan: Plan, job: Job) -> Text {
@@ -47,10 +46,11 @@ fn access_warning(plan: Plan, job: Job) -> Text {
 }
 
 fn workshop_list(plan: Plan, job: Job) -> Text {
-  parts = workshop.parts_for(plan.pews)
+  parts = workshop.parts_for(plan.pews, job.design.max_span)
   var lines: List<List<Text>> = [["Make", "Part"]]
   for length in reverse parts.sections.keys().sorted() {
-    lines.push(["{parts.sections[length]}", describe_section(length, job)])
+    batch = parts.sections[length]
+    lines.push(["{batch.count}", describe_section(length, batch.supports, job)])
   }
 
   if parts.supports > 0 { lines.push(["{parts.supports}", "support"]) }
@@ -59,9 +59,8 @@ fn workshop_list(plan: Plan, job: Job) -> Text {
   "WORKSHOP LIST\n" + unicode.format_table(lines, [:right])
 }
 
-fn describe_section(length: Int, job: Job) -> Text {
+fn describe_section(length: Int, offsets: [Int], job: Job) -> Text {
   name = "{length / job.design.seat_width}-seat section, {length} mm long"
-  offsets = supports.under_section(length, job.design.max_span)
   if offsets.is_empty() { name } else { "{name}, supported at {joined(offsets, ", ")}" }
 }
 

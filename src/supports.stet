@@ -5,11 +5,13 @@ pub fn under_bench(sections: [Int], max_span: Int) -> List<Int> {
   require max_span > 0, not sections.is_empty(), sections.all(length => length > 0)
   claim holds_every_joint(result, sections)
   claim limits_spans(result, sections.sum(), max_span)
+  claim result == assembled(sections, max_span)
 
   var supports = List<Int>(), start = 0
   for at, length in sections {
     invariant start == sections[..at].sum()
     invariant if at == 0 { supports.is_empty() } else { limits_spans(supports, start, max_span) }
+    invariant supports == assembled(sections[..at], max_span)
 
     if at > 0 { supports.push(start) }
     supports += under_section(length, max_span).map(offset => start + offset)
@@ -24,9 +26,31 @@ pub fn under_bench(sections: [Int], max_span: Int) -> List<Int> {
 pub fn under_section(length: Int, max_span: Int) -> List<Int> {
   require length > 0, max_span > 0
   claim limits_spans(result, length, max_span)
+  claim result == evenly_spaced(length, max_span)
+
+  // With one support fewer, some span would be too long.
+  claim result.size * max_span < length
 
   spans = length.ceil_div(max_span)
   List.filled_by(spans - 1, at => (at + 1) * length / spans)
+}
+
+// A section's own supports, from its left end.
+pub spec fn evenly_spaced(length: Int, max_span: Int) -> [Int] {
+  if length <= 0 or max_span <= 0 { return [] }
+  spans = length.ceil_div(max_span)
+  range_list(1, spans).map(nth => nth * length / spans)
+}
+
+// What's under a bench that's put together from these sections: their own supports, one at each
+// joint, and no others.
+pub spec fn assembled(sections: [Int], max_span: Int) -> [Int] {
+  last = sections.last() else return []
+  earlier = sections[..sections.size - 1]
+  start = earlier.sum()
+  assembled(earlier, max_span)
+    + (if earlier.is_empty() { [] } else { [start] })
+    + evenly_spaced(last, max_span).map(offset => start + offset)
 }
 
 pub spec fn holds_every_joint(supports: [Int], sections: [Int]) -> Bool {

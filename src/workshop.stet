@@ -1,29 +1,43 @@
 // Counts the parts that a plan needs.
+import ./design { Dimension }
 import ./plan { Pew }
+import ./supports
 
 pub data Parts {
-  sections: Map<Int, Int>,  // how many there are of each length
+  sections: Map<Int, Batch>,  // by their length
   supports: Int,
   pairs_of_ends: Int,
 }
 
-pub fn parts_for(pews: [Pew]) -> Parts {
+// How many sections to make of one length, and where each has its own supports.
+pub data Batch { count: Int, supports: List<Int> }
+
+pub fn parts_for(pews: [Pew], max_span: Dimension) -> Parts {
   claim every length: Int {
-    (result.sections.get(length) else 0)
+    (result.sections.get(length)?.count else 0)
       == pews.flat_map(pew => pew.sections).count(other => other == length)
+  }
+
+  // `plan.make` claims that a pew has these same supports under each section.
+  claim every length, batch in result.sections {
+    batch.count > 0 and batch.supports == supports.evenly_spaced(length, max_span)
   }
 
   claim result.supports == pews.sum(pew => pew.supports.size)
   claim result.pairs_of_ends == pews.size
 
-  var sections = Map<Int, Int>()
+  var sections = Map<Int, Batch>()
   lengths = pews.flat_map(pew => pew.sections)
   for at, length in lengths {
     invariant every counted: Int {
-      (sections.get(counted) else 0) == lengths[..at].count(other => other == counted)
+      (sections.get(counted)?.count else 0) == lengths[..at].count(other => other == counted)
     }
 
-    sections.increment(length)
+    if edit sections.get(length) is some(batch) {
+      batch.count += 1
+    } else {
+      sections[length] = Batch { count: 1, supports: supports.under_section(length, max_span) }
+    }
   }
 
   Parts { sections, supports: pews.sum(pew => pew.supports.size), pairs_of_ends: pews.size }
