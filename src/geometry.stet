@@ -57,10 +57,13 @@ pub fn Edge.is_clear_of(self, rect: Rect, distance: Int) -> Bool {
     or has_gap(self, rect, distance, shortest_way(@to, rect))
 }
 
-// No point of the edge is less than `distance` from any point of the rectangle.
+// No point of the edge is less than `distance` from any point of the rectangle, or is inside it.
+// The second part is all that's left at a distance of 0, which is an aisle's.
 pub spec fn are_apart(edge: Edge, rect: Rect, distance: Int) -> Bool {
   every pair: PointPair {
-    if pair.lies_on(rect) { pair.is_apart(edge, distance) }
+    if pair.lies_on(rect) {
+      pair.is_apart(edge, distance) and not pair.meets_inside(edge, rect)
+    }
   }
 }
 
@@ -76,6 +79,13 @@ spec fn PointPair.lies_on(self, rect: Rect) -> Bool {
 
 spec fn PointPair.is_apart(self, edge: Edge, distance: Int) -> Bool {
   @dx(edge) * @dx(edge) + @dy(edge) * @dy(edge) >= (@parts * distance) * (@parts * distance)
+}
+
+spec fn PointPair.meets_inside(self, edge: Edge, rect: Rect) -> Bool {
+  @dx(edge) == 0
+    and @dy(edge) == 0
+    and @parts * rect.left < @x < @parts * rect.right
+    and @parts * rect.front < @y < @parts * rect.back
 }
 
 spec fn PointPair.dx(self, edge: Edge) -> Int {

@@ -35,8 +35,11 @@ proof fn gap_keeps_apart(edge: Edge, rect: Rect, distance: Int, nx: Int, ny: Int
 
   if distance >= 0 and shows_gap(edge, rect, distance, nx, ny) {
     prove every pair: PointPair {
-      if pair.lies_on(rect) { pair.is_apart(edge, distance) }
+      if pair.lies_on(rect) {
+        pair.is_apart(edge, distance) and not pair.meets_inside(edge, rect)
+      }
     } by {
+      gap_keeps_pair_outside(edge, rect, distance, nx, ny, pair)
       gap_keeps_pair_apart(edge, rect, distance, nx, ny, pair)
     }
   }
@@ -71,6 +74,25 @@ proof fn gap_keeps_pair_apart(
     // Measured along the direction, the two points are at least the gap apart.
     prove nx * pair.dx(edge) + ny * pair.dy(edge) >= parts * gap
     longer_than_shadow(pair.dx(edge), pair.dy(edge), nx, ny, parts * gap, parts * distance)
+  }
+}
+
+// A point inside the rectangle is beyond its start, and no point of the edge is.
+proof fn gap_keeps_pair_outside(
+  edge: Edge,
+  rect: Rect,
+  distance: Int,
+  nx: Int,
+  ny: Int,
+  pair: PointPair,
+) {
+  require pair.lies_on(rect)
+  claim if shows_gap(edge, rect, distance, nx, ny) { not pair.meets_inside(edge, rect) }
+
+  if shows_gap(edge, rect, distance, nx, ny) and pair.meets_inside(edge, rect) {
+    prove nx != 0 or ny != 0
+    prove nx * pair.x + ny * pair.y > pair.parts * rect_start(rect, nx, ny)
+    prove nx * pair.x + ny * pair.y <= pair.parts * edge_end(edge, nx, ny)
   }
 }
 
