@@ -11,6 +11,9 @@ pub data Rect { left: Int, right: Int, front: Int, back: Int }
 
 pub fn Rect.around(points: [Point]) -> Rect {
   require not points.is_empty()
+  claim every point in points {
+    result.left <= point.x <= result.right and result.front <= point.y <= result.back
+  }
 
   var rect = Rect { left: points[0].x, right: points[0].x, front: points[0].y, back: points[0].y }
   for point in points {

@@ -29,7 +29,7 @@ pub fn make(job: Job) -> Plan? {
 
   // These two hold because of the check below.
   claim if result is some(plan) {
-    every pew in plan.pews { job.room.has_space_for(pew.footprint) }
+    every pew in plan.pews { job.room.allows(pew.footprint) }
   }
 
   claim if result is some(plan) { are_out_of_each_others_way(plan.pews, job.room.legroom) }

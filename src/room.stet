@@ -12,12 +12,12 @@ pub table Kind     | blocks_legroom: Bool {
 }
 
 // Something on the floor that pews have to stay `clearance` away from.
-pub data Feature { kind: Kind, shape: Shape, clearance: Int }
+pub data Feature { kind: Kind, shape: Shape, clearance: Size }
 
 pub data Room {
   outline: Shape,
   features: List<Feature>,
-  wall_clearance: Int,
+  wall_clearance: Size,
   legroom: Size,  // the clear floor in front of each pew
 }
 
@@ -25,13 +25,38 @@ pub fn Room.legroom_of(self, pew: Rect) -> Rect {
   Rect { ..pew, front: pew.front - @legroom, back: pew.front }
 }
 
+// Rules 1 to 3 of NOTES.md for one pew, in the room's own numbers. This calls nothing that the
+// search or the final check does.
+pub spec fn Room.allows(self, pew: Rect) -> Bool {
+  @outline.keeps_away(pew, @wall_clearance)
+    and every feature in @features { feature.shape.keeps_away(pew, feature.clearance) }
+    and any floor: Rect { is_in_front_of(floor, pew, @legroom) and @leaves_open(floor) }
+}
+
+spec fn is_in_front_of(floor: Rect, pew: Rect, depth: Int) -> Bool {
+  floor.left == pew.left
+    and floor.right == pew.right
+    and floor.back == pew.front
+    and floor.back - floor.front == depth
+}
+
+spec fn Room.leaves_open(self, floor: Rect) -> Bool {
+  @outline.keeps_away(floor, 0) and every feature in @features {
+    feature.kind is :aisle | :exit or feature.shape.keeps_away(floor, 0)
+  }
+}
+
 pub fn Room.has_space_for(self, pew: Rect) -> Bool {
+  claim if result { @allows(pew) }
+
   @outline.surrounds(pew, @wall_clearance)
     and @features.all(feature => feature.shape.is_clear_of(pew, feature.clearance))
     and @is_open_floor(@legroom_of(pew))
 }
 
 pub fn Room.is_open_floor(self, rect: Rect) -> Bool {
+  claim if result { @leaves_open(rect) }
+
   @outline.surrounds(rect, 0)
     and @features.all(
       feature => not feature.kind.blocks_legroom or feature.shape.is_clear_of(rect, 0)

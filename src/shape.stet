@@ -7,6 +7,15 @@ pub type Shape {
   pub readonly radius: Int,
   pub readonly bounds: Rect,
 }
+  claim @radius >= 0
+  claim every edge in @edges {
+    is_within(edge.from, @bounds, @radius) and is_within(edge.to, @bounds, @radius)
+  }
+
+spec fn is_within(point: Point, bounds: Rect, margin: Int) -> Bool {
+  bounds.left + margin <= point.x <= bounds.right - margin
+    and bounds.front + margin <= point.y <= bounds.back - margin
+}
 
 pub fn Shape.new(corners: [Point], radius: Int = 0) -> Shape {
   require not corners.is_empty(), radius >= 0
@@ -30,13 +39,30 @@ pub fn Shape.of_rect(rect: Rect) -> Shape {
 
 // Whether the rectangle is outside the shape, and at least `clearance` from it.
 pub fn Shape.is_clear_of(self, rect: Rect, clearance: Int) -> Bool {
+  claim if result and clearance >= 0 { @keeps_away(rect, clearance) }
+
+  prove every edge in @edges {
+    if clearance >= 0 and not @bounds.grown(clearance).overlaps(rect) {
+      geometry.are_apart(edge, rect, @radius + clearance)
+    }
+  } by {
+    geometry.axis_gap_keeps_apart(edge, rect, @radius + clearance)
+  }
+
   not @bounds.grown(clearance).overlaps(rect)
     or (@edges_are_clear_of(rect, clearance) and not @has_middle_of(rect))
 }
 
 // Whether the rectangle is inside the polygon, and at least `clearance` from its edges.
 pub fn Shape.surrounds(self, rect: Rect, clearance: Int) -> Bool {
+  claim if result and clearance >= 0 { @keeps_away(rect, clearance) }
+
   @edges_are_clear_of(rect, clearance) and @has_middle_of(rect)
+}
+
+// No part of the shape's border is inside the rectangle, or less than `clearance` from it.
+pub spec fn Shape.keeps_away(self, rect: Rect, clearance: Int) -> Bool {
+  every edge in @edges { geometry.are_apart(edge, rect, @radius + clearance) }
 }
 
 fn Shape.edges_are_clear_of(self, rect: Rect, clearance: Int) -> Bool {

@@ -1,7 +1,7 @@
 part of geometry
 
 // A gap along an axis is one in the direction (0, 1), (0, -1), (1, 0) or (-1, 0).
-proof fn axis_gap_keeps_apart(edge: Edge, rect: Rect, distance: Int) {
+pub proof fn axis_gap_keeps_apart(edge: Edge, rect: Rect, distance: Int) {
   claim if distance >= 0 and max(edge.from.y, edge.to.y) + distance <= rect.front {
     are_apart(edge, rect, distance)
   } by {
