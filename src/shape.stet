@@ -19,6 +19,7 @@ spec fn is_within(point: Point, bounds: Rect, margin: Int) -> Bool {
 
 pub fn Shape.new(corners: [Point], radius: Int = 0) -> Shape {
   require not corners.is_empty(), radius >= 0
+  claim result.joins(corners) and result.radius == radius
 
   edges = List.filled_by(corners.size, at => Edge {
     from: corners[at],
@@ -26,6 +27,14 @@ pub fn Shape.new(corners: [Point], radius: Int = 0) -> Shape {
   })
 
   Shape { edges, radius, bounds: Rect.around(corners).grown(radius) }
+}
+
+// The edges go from each of these corners to the next, and then back to the first.
+pub spec fn Shape.joins(self, corners: [Point]) -> Bool {
+  @edges.size == corners.size and every at in 0..corners.size {
+    @edges[at].from == corners[at]
+      and @edges[at].to == corners[if at + 1 < corners.size { at + 1 } else { 0 }]
+  }
 }
 
 pub fn Shape.of_rect(rect: Rect) -> Shape {

@@ -1,4 +1,6 @@
 // Reads the estimator's JSON file into a Job, and refuses one that can't describe a real room.
+part survey_rules
+
 import json { Json }
 import ./design { Allowance, Design, Dimension }
 import ./geometry { Point, Rect }
@@ -44,6 +46,10 @@ data Clearances {
 }
 
 pub fn parse(source: [u8]) -> Job {
+  claim if succeeds {
+    json.decode_strict<Survey>(source) returns given and given.is_read_as(result)
+  }
+
   survey = json.decode_strict<Survey>(source) catch e {
     fail if e.path.is_empty() { Invalid { message: "{e}" } } else { invalid(e.path, "{e.reason}") }
   }
@@ -68,8 +74,9 @@ pub fn parse(source: [u8]) -> Job {
 fn invalid(path: Str, reason: Str) -> Invalid { Invalid { message: "{path}: {reason}" } }
 
 fn Survey.room(self) -> Room {
+  claim if succeeds { @describes(result) }
+
   outline = polygon(@outline, "outline")
-  doorways = @exits.map(exit => Shape([point(exit.line.0), point(exit.line.1)]))
   spaces = @wheelchair_spaces.map(space => Area.rectangle(space.rectangle.0, space.rectangle.1))
 
   // Wheelchair spaces go last, so that each is checked against everything else.
@@ -81,20 +88,44 @@ fn Survey.room(self) -> Room {
   }
 
   add_areas(edit room, :aisle, @aisles, 0)
-  for at, shape in doorways {
-    add(edit room, Feature { kind: :exit, shape, clearance: @clearances.exit }, "exits[{at}]")
-  }
-
+  add_exits(edit room, @exits, @clearances.exit)
   add_areas(edit room, :obstacle, @obstacles, @clearances.obstacle)
   add_areas(edit room, :pillar, @pillars, @clearances.pillar)
   add_areas(edit room, :wheelchair_space, spaces, @clearances.wheelchair_space)
   room
 }
 
-fn add_areas(edit room: Room, kind: Kind, areas: [Area], clearance: Int) {
+fn add_areas(edit room: Room, kind: Kind, areas: [Area], clearance: Size) {
+  claim if succeeds {
+    room.features.size == (old room.features.size) + areas.size
+      and (old room.features).is_prefix_of(room.features)
+      and are_listed(areas, kind, clearance, room.features, old room.features.size)
+  }
+
   for at, area in areas {
+    invariant room.features.size == (old room.features.size) + at
+    invariant (old room.features).is_prefix_of(room.features)
+    invariant are_listed(areas[..at], kind, clearance, room.features, old room.features.size)
+
     path = "{kind.name}s[{at}]"
     add(edit room, Feature { kind, shape: area.shape(path), clearance }, path)
+  }
+}
+
+fn add_exits(edit room: Room, exits: [Exit], clearance: Size) {
+  claim if succeeds {
+    room.features.size == (old room.features.size) + exits.size
+      and (old room.features).is_prefix_of(room.features)
+      and are_exits_listed(exits, clearance, room.features, old room.features.size)
+  }
+
+  for at, exit in exits {
+    invariant room.features.size == (old room.features.size) + at
+    invariant (old room.features).is_prefix_of(room.features)
+    invariant are_exits_listed(exits[..at], clearance, room.features, old room.features.size)
+
+    shape = Shape([point(exit.line.0), point(exit.line.1)])
+    add(edit room, Feature { kind: :exit, shape, clearance }, "exits[{at}]")
   }
 }
 
@@ -113,6 +144,8 @@ fn add(edit room: Room, take feature: Feature, path: Str) {
 }
 
 fn Area.shape(self, path: Str) -> Shape {
+  claim if succeeds { @is_drawn_as(result) }
+
   match self {
     :rectangle(corner, opposite) => {
       if corner.0 == opposite.0 or corner.1 == opposite.1 { fail invalid(path, "has no area") }
@@ -124,6 +157,8 @@ fn Area.shape(self, path: Str) -> Shape {
 }
 
 fn polygon(positions: [Position], path: Str) -> Shape {
+  claim if succeeds { is_polygon(result, positions) }
+
   // Drawing programs often repeat a corner, or close a polygon by repeating its first.
   var corners = positions.map(point)
   corners.dedup()
