@@ -1,4 +1,6 @@
 // Tries row spacings and offsets, and keeps the layout with the most seats and the simplest parts.
+part proofs/layout
+
 import ./catalogue { Catalogue, Choice, Demand }
 import ./job { Job }
 import ./rows { Pew }
@@ -20,17 +22,61 @@ pub fn best(job: Job) -> Layout? {
 
   claim if result is some(layout) { layout.catalogue.is_within(job.max_section_seats()) }
 
+  claim if result is some(layout) {
+    is_on_the_steps(layout.grid, job) and seats_in(layout.pews) == seats_on(layout.grid, job) > 0
+  }
+
+  claim no_grid_has_more(if result is some(layout) { seats_on(layout.grid, job) } else { 0 }, job)
+
   var cache = RowCache(job)
   grids = fullest_grids(job, edit cache)
-  (grid, choice) = try simplest(grids, job, edit cache)
+  (grid, choice) = try simplest(grids, job, cache)
 
   var pews = List<Pew>()
   for front in grid.first..=last_front(job) by grid.spacing {
+    invariant seats_in(pews) + seats_from(front, grid.spacing, job) == seats_on(grid, job)
+
     pews += rows.fill(job.room, job.design, front)
   }
 
   Layout { grid, pews, catalogue: choice.catalogue }
 }
+
+pub spec fn no_grid_has_more(seats: Int, job: Job) -> Bool {
+  every grid: Grid {
+    if is_on_the_steps(grid, job) { seats_on(grid, job) <= seats }
+  }
+}
+
+// Offsets begin where a row first has both its legroom and its clearance from the very front.
+pub spec fn is_on_the_steps(grid: Grid, job: Job) -> Bool {
+  offset = offset_of(grid, job)
+  job.spacing.min <= grid.spacing <= job.spacing.max
+    and (grid.spacing - job.spacing.min) % job.spacing.step == 0
+    and 0 <= offset < grid.spacing
+    and offset % job.spacing.step == 0
+}
+
+spec fn offset_of(grid: Grid, job: Job) -> Int {
+  from_front = grid.first - job.room.outline.bounds.front
+  min(from_front - job.room.legroom, from_front - job.room.wall_clearance)
+}
+
+pub spec fn seats_on(grid: Grid, job: Job) -> Int { seats_from(grid.first, grid.spacing, job) }
+
+// The seats that `rows.fill` finds in this row, and in those behind it that end within the room.
+spec fn seats_from(front: Int, spacing: Int, job: Job) -> Int {
+  decreases job.room.outline.bounds.back - front
+
+  bounds = job.room.outline.bounds
+  if spacing <= 0 or front < bounds.front or front + job.design.depth > bounds.back { return 0 }
+  seats_in(pews_in_row(front, job) else []) + seats_from(front + spacing, spacing, job)
+}
+
+// This is only for claims. To them it's none if `rows.fill` doesn't return.
+fn pews_in_row(front: Int, job: Job) -> List<Pew>? { rows.fill(job.room, job.design, front) }
+
+spec fn seats_in(pews: [Pew]) -> Int { pews.sum(pew => pew.seats) }
 
 fn first_front(job: Job) -> Int {
   job.room.outline.bounds.front + max(job.room.legroom, job.room.wall_clearance)
@@ -40,12 +86,26 @@ fn last_front(job: Job) -> Int { job.room.outline.bounds.back - job.design.depth
 
 // The grids that tie for the most seats, widest spacing first, and then smallest offset.
 fn fullest_grids(job: Job, edit cache: RowCache) -> List<Grid> {
+  proved require cache.is_true_of(job)
+  claim if result.is_empty() { no_grid_has_more(0, job) }
+  claim every grid in result {
+    is_on_the_steps(grid, job)
+      and seats_on(grid, job) > 0
+      and no_grid_has_more(seats_on(grid, job), job)
+  }
+
   var grids = List<Grid>(), most_seats = 1
   for spacing in job.spacing.min..=job.spacing.max by job.spacing.step {
+    invariant cache.is_true_of(job) and are_fullest(grids, most_seats, spacing, 0, job)
+
+    proof next_steps_skip_nothing(spacing, 0, job)
     for offset in 0..spacing by job.spacing.step {
+      invariant cache.is_true_of(job) and are_fullest(grids, most_seats, spacing, offset, job)
+
       grid = Grid { first: first_front(job) + offset, spacing }
-      var seats = 0
-      cache.each_row(job, grid, row => seats += row.seats)
+      seats = cache.count_seats(job, grid)
+      prove is_on_the_steps(grid, job)
+      proof next_steps_skip_nothing(spacing, offset, job)
       if seats > most_seats {
         most_seats = seats
         grids.clear()
@@ -60,13 +120,15 @@ fn fullest_grids(job: Job, edit cache: RowCache) -> List<Grid> {
 }
 
 // The first of the grids whose pews are cheapest to divide into sections.
-fn simplest(grids: [Grid], job: Job, edit cache: RowCache) -> (Grid, Choice)? {
+fn simplest(grids: [Grid], job: Job, cache: RowCache) -> (Grid, Choice)? {
   claim if result is some((_, choice)) { choice.catalogue.is_within(job.max_section_seats()) }
+  claim if result is some((grid, _)) { grids.has(grid) } else { grids.is_empty() }
 
   var candidates = List<(Grid, Choice)>(), seen = Set<List<Int>>()
-  for grid in grids {
-    var demand = Demand {}
-    cache.each_row(job, grid, row => demand.add(row.pew_sizes))
+  for at, grid in grids {
+    invariant candidates.is_empty() == (at == 0) and (at > 0 or seen.is_empty())
+
+    demand = cache.demand(job, grid)
     if seen.has(demand.pews) { continue }
 
     seen.add(demand.pews)
@@ -85,14 +147,42 @@ fn RowCache.new(job: Job) -> RowCache {
   RowCache { rows: List.filled(job.room.outline.bounds.depth(), none) }
 }
 
-fn RowCache.each_row(edit self, job: Job, grid: Grid, visit: fn(RowSummary)) {
-  for front in grid.first..=last_front(job) by grid.spacing {
-    edit slot = @rows[front - job.room.outline.bounds.front]
-    if slot is none {
-      pew_sizes = rows.fill(job.room, job.design, front).map(pew => pew.seats)
-      slot = RowSummary { seats: pew_sizes.sum(), pew_sizes }
-    }
+fn RowCache.count_seats(edit self, job: Job, grid: Grid) -> Int {
+  proved require @is_true_of(job), grid.spacing > 0, grid.first >= job.room.outline.bounds.front
+  claim @is_true_of(job)
+  claim result == seats_on(grid, job)
 
-    if slot is some(row) { visit(row) }
+  var seats = 0
+  for front in grid.first..=last_front(job) by grid.spacing {
+    invariant @is_true_of(job)
+    invariant seats + seats_from(front, grid.spacing, job) == seats_on(grid, job)
+
+    seats += @seats_in_row(job, front)
   }
+
+  seats
+}
+
+fn RowCache.seats_in_row(edit self, job: Job, front: Int) -> Int {
+  proved require @is_true_of(job)
+  claim @is_true_of(job)
+  claim result == seats_in(pews_in_row(front, job) else [])
+
+  at = front - job.room.outline.bounds.front
+  if @rows[at] is some(row) { return row.seats }
+
+  pews = rows.fill(job.room, job.design, front)
+  seats = pews.sum(pew => pew.seats)
+  @rows[at] = RowSummary { seats, pew_sizes: pews.map(pew => pew.seats) }
+  seats
+}
+
+fn RowCache.demand(self, job: Job, grid: Grid) -> Demand {
+  var demand = Demand {}
+  for front in grid.first..=last_front(job) by grid.spacing {
+    row = @rows[front - job.room.outline.bounds.front] else panic("this grid's seats were counted")
+    demand.add(row.pew_sizes)
+  }
+
+  demand
 }

@@ -27,6 +27,12 @@ pub fn make(job: Job) -> Plan? {
 
   claim if result is some(plan) { has_at_most_three_sizes(plan.pews) }
 
+  // So there's a plan whenever any spacing and offset has a seat.
+  claim layout.no_grid_has_more(
+    if result is some(plan) { plan.pews.sum(pew => pew.seats) } else { 0 },
+    job,
+  )
+
   // These two hold because of the check below.
   claim if result is some(plan) {
     every pew in plan.pews { job.room.allows(pew.footprint) }
