@@ -72,7 +72,7 @@ pub spec fn are_apart(edge: Edge, rect: Rect, distance: Int) -> Bool {
 
 // The point that's `along / parts` of the way along an edge, and the point (x / parts, y / parts).
 // These are fractions so that the claim also covers the points between whole millimetres.
-data PointPair { parts: Int, along: Int, x: Int, y: Int }
+spec data PointPair { parts: Int, along: Int, x: Int, y: Int }
 
 spec fn PointPair.lies_on(self, rect: Rect) -> Bool {
   0 <= @along <= @parts

@@ -28,8 +28,11 @@ pub fn Room.legroom_of(self, pew: Rect) -> Rect {
 // Rules 1 to 3 of NOTES.md for one pew, in the room's own numbers. This calls nothing that the
 // search or the final check does.
 pub spec fn Room.allows(self, pew: Rect) -> Bool {
-  @outline.keeps_away(pew, @wall_clearance)
-    and every feature in @features { feature.shape.keeps_away(pew, feature.clearance) }
+  @outline.has_all_of(pew)
+    and @outline.keeps_away(pew, @wall_clearance)
+    and every feature in @features {
+      feature.shape.has_none_of(pew) and feature.shape.keeps_away(pew, feature.clearance)
+    }
     and any floor: Rect { is_in_front_of(floor, pew, @legroom) and @leaves_open(floor) }
 }
 
@@ -41,8 +44,9 @@ spec fn is_in_front_of(floor: Rect, pew: Rect, depth: Int) -> Bool {
 }
 
 spec fn Room.leaves_open(self, floor: Rect) -> Bool {
-  @outline.keeps_away(floor, 0) and every feature in @features {
-    feature.kind is :aisle | :exit or feature.shape.keeps_away(floor, 0)
+  @outline.has_all_of(floor) and @outline.keeps_away(floor, 0) and every feature in @features {
+    feature.kind is :aisle | :exit
+      or (feature.shape.has_none_of(floor) and feature.shape.keeps_away(floor, 0))
   }
 }
 

@@ -1,4 +1,6 @@
 // The figures that a floor is drawn with.
+part proofs/shape
+
 import ./geometry { Edge, Point, Rect }
 
 // A polygon and everything within `radius` of it. A circle has one corner, and a doorway has two.
@@ -8,9 +10,16 @@ pub type Shape {
   pub readonly bounds: Rect,
 }
   claim @radius >= 0
+  claim is_closed_loop(@edges)
   claim every edge in @edges {
     is_within(edge.from, @bounds, @radius) and is_within(edge.to, @bounds, @radius)
   }
+
+spec fn is_closed_loop(edges: [Edge]) -> Bool {
+  edges.size > 0
+    and edges[edges.size - 1].to == edges[0].from
+    and every at in 1..edges.size { edges[at - 1].to == edges[at].from }
+}
 
 spec fn is_within(point: Point, bounds: Rect, margin: Int) -> Bool {
   bounds.left + margin <= point.x <= bounds.right - margin
@@ -48,7 +57,10 @@ pub fn Shape.of_rect(rect: Rect) -> Shape {
 
 // Whether the rectangle is outside the shape, and at least `clearance` from it.
 pub fn Shape.is_clear_of(self, rect: Rect, clearance: Int) -> Bool {
-  claim if result and clearance >= 0 { @keeps_away(rect, clearance) }
+  claim if result and clearance >= 0 { @keeps_away(rect, clearance) and @has_none_of(rect) }
+
+  proof nothing_is_beyond_the_bounds(self, rect)
+  proof middle_speaks_for_all(self, rect, clearance)
 
   prove every edge in @edges {
     if clearance >= 0 and not @bounds.grown(clearance).overlaps(rect) {
@@ -64,7 +76,9 @@ pub fn Shape.is_clear_of(self, rect: Rect, clearance: Int) -> Bool {
 
 // Whether the rectangle is inside the polygon, and at least `clearance` from its edges.
 pub fn Shape.surrounds(self, rect: Rect, clearance: Int) -> Bool {
-  claim if result and clearance >= 0 { @keeps_away(rect, clearance) }
+  claim if result and clearance >= 0 { @keeps_away(rect, clearance) and @has_all_of(rect) }
+
+  proof middle_speaks_for_all(self, rect, clearance)
 
   @edges_are_clear_of(rect, clearance) and @has_middle_of(rect)
 }
@@ -74,13 +88,54 @@ pub spec fn Shape.keeps_away(self, rect: Rect, clearance: Int) -> Bool {
   every edge in @edges { geometry.are_apart(edge, rect, @radius + clearance) }
 }
 
+pub spec fn Shape.has_all_of(self, rect: Rect) -> Bool {
+  every spot: Spot {
+    if spot.is_inside(rect) { encloses(@edges, spot) }
+  }
+}
+
+pub spec fn Shape.has_none_of(self, rect: Rect) -> Bool {
+  every spot: Spot {
+    if spot.is_inside(rect) { not encloses(@edges, spot) }
+  }
+}
+
+// The point (x / parts, y / parts), which may lie between whole millimetres.
+spec data Spot { x: Int, y: Int, parts: Int }
+
+spec fn Spot.is_inside(self, rect: Rect) -> Bool {
+  @parts > 0
+    and @parts * rect.left < @x < @parts * rect.right
+    and @parts * rect.front < @y < @parts * rect.back
+}
+
+// A ray to the right from a point inside a polygon crosses an odd number of its edges.
+spec fn encloses(edges: [Edge], spot: Spot) -> Bool {
+  edges.count(edge => spot.ray_crosses(edge)) % 2 == 1
+}
+
+spec fn Spot.ray_crosses(self, edge: Edge) -> Bool {
+  crosses_x_axis(
+    @parts * edge.from.x - @x,
+    @parts * edge.from.y - @y,
+    @parts * edge.to.x - @x,
+    @parts * edge.to.y - @y,
+  )
+}
+
+// Whether the line from p to q crosses the x axis to the right of 0.
+spec fn crosses_x_axis(px: Int, py: Int, qx: Int, qy: Int) -> Bool {
+  (py <= 0 < qy and px * qy > py * qx) or (qy <= 0 < py and px * qy < py * qx)
+}
+
 fn Shape.edges_are_clear_of(self, rect: Rect, clearance: Int) -> Bool {
   @edges.all(edge => edge.is_clear_of(rect, @radius + clearance))
 }
 
-// A ray from a point inside a polygon crosses an odd number of its edges. The drawing is doubled
-// here, so that the rectangle's middle is a whole number.
+// The drawing is doubled here, so that the rectangle's middle is a whole number.
 fn Shape.has_middle_of(self, rect: Rect) -> Bool {
+  claim result == encloses(@edges, middle_of(rect))
+
   middle = Point { x: rect.left + rect.right, y: rect.front + rect.back }
   crossings = @edges.count(edge => {
     (from, to) = (doubled(edge.from), doubled(edge.to))

@@ -124,3 +124,21 @@ spec fn rect_start(rect: Rect, nx: Int, ny: Int) -> Int {
 spec fn edge_end(edge: Edge, nx: Int, ny: Int) -> Int {
   max(nx * edge.from.x + ny * edge.from.y, nx * edge.to.x + ny * edge.to.y)
 }
+
+// This is `are_apart` for just one point of the edge, and any size of fraction.
+pub proof fn point_stays_outside(edge: Edge, rect: Rect, distance: Int, parts: Int, along: Int) {
+  require are_apart(edge, rect, distance), 0 <= along <= parts
+  claim not (parts * rect.left
+      < (parts - along) * edge.from.x + along * edge.to.x
+      < parts * rect.right
+    and parts * rect.front < (parts - along) * edge.from.y + along * edge.to.y < parts * rect.back)
+
+  pair = PointPair {
+    parts,
+    along,
+    x: (parts - along) * edge.from.x + along * edge.to.x,
+    y: (parts - along) * edge.from.y + along * edge.to.y,
+  }
+
+  prove not (pair.lies_on(rect) and pair.meets_inside(edge, rect))
+}
