@@ -98,13 +98,11 @@ fn fullest_grids(job: Job, edit cache: RowCache) -> List<Grid> {
   for spacing in job.spacing.min..=job.spacing.max by job.spacing.step {
     invariant cache.is_true_of(job) and are_fullest(grids, most_seats, spacing, 0, job)
 
-    proof next_steps_skip_nothing(spacing, 0, job)
     for offset in 0..spacing by job.spacing.step {
       invariant cache.is_true_of(job) and are_fullest(grids, most_seats, spacing, offset, job)
 
       grid = Grid { first: first_front(job) + offset, spacing }
       seats = cache.count_seats(job, grid)
-      prove is_on_the_steps(grid, job)
       proof next_steps_skip_nothing(spacing, offset, job)
       if seats > most_seats {
         most_seats = seats
@@ -153,12 +151,7 @@ fn RowCache.count_seats(edit self, job: Job, grid: Grid) -> Int {
   claim result == seats_on(grid, job)
 
   var seats = 0
-  for front in grid.first..=last_front(job) by grid.spacing {
-    invariant @is_true_of(job)
-    invariant seats + seats_from(front, grid.spacing, job) == seats_on(grid, job)
-
-    seats += @seats_in_row(job, front)
-  }
+  for front in grid.first..=last_front(job) by grid.spacing { seats += @seats_in_row(job, front) }
 
   seats
 }

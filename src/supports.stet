@@ -11,7 +11,6 @@ pub fn under_bench(sections: [Int], max_span: Int) -> List<Int> {
   for at, length in sections {
     invariant start == sections[..at].sum()
     invariant if at == 0 { supports.is_empty() } else { limits_spans(supports, start, max_span) }
-    invariant supports == assembled(sections[..at], max_span)
 
     if at > 0 { supports.push(start) }
     supports += under_section(length, max_span).map(offset => start + offset)

@@ -103,10 +103,6 @@ fn add_areas(edit room: Room, kind: Kind, areas: [Area], clearance: Size) {
   }
 
   for at, area in areas {
-    invariant room.features.size == (old room.features.size) + at
-    invariant (old room.features).is_prefix_of(room.features)
-    invariant are_listed(areas[..at], kind, clearance, room.features, old room.features.size)
-
     path = "{kind.name}s[{at}]"
     add(edit room, Feature { kind, shape: area.shape(path), clearance }, path)
   }
@@ -120,10 +116,6 @@ fn add_exits(edit room: Room, exits: [Exit], clearance: Size) {
   }
 
   for at, exit in exits {
-    invariant room.features.size == (old room.features.size) + at
-    invariant (old room.features).is_prefix_of(room.features)
-    invariant are_exits_listed(exits[..at], clearance, room.features, old room.features.size)
-
     shape = Shape([point(exit.line.0), point(exit.line.1)])
     add(edit room, Feature { kind: :exit, shape, clearance }, "exits[{at}]")
   }

@@ -59,12 +59,15 @@ proof fn gap_keeps_pair_apart(
   if shows_gap(edge, rect, distance, nx, ny) {
     (parts, along) = (pair.parts, pair.along)
     gap = rect_start(rect, nx, ny) - edge_end(edge, nx, ny)
+
+    // The rectangle's nearest side is its left or its right, by the direction's sign.
     if nx >= 0 {
       mul_monotonic(parts * rect.left, pair.x, nx)
     } else {
       mul_monotonic(pair.x, parts * rect.right, -nx)
     }
 
+    // The same goes for its front and back.
     if ny >= 0 {
       mul_monotonic(parts * rect.front, pair.y, ny)
     } else {

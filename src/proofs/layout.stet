@@ -32,13 +32,5 @@ proof fn next_steps_skip_nothing(spacing: Int, offset: Int, job: Job) {
       not (spacing < grid.spacing < spacing + job.spacing.step)
         and not (offset < offset_of(grid, job) < offset + job.spacing.step)
     }
-  } by {
-    multiples_are_apart(spacing - job.spacing.min, grid.spacing - job.spacing.min, job.spacing.step)
-    multiples_are_apart(offset, offset_of(grid, job), job.spacing.step)
   }
-}
-
-proof fn multiples_are_apart(a: Int, b: Int, step: Int) {
-  require step > 0, a >= 0, b >= 0, a % step == 0, b % step == 0
-  claim b <= a or b >= a + step
 }

@@ -23,16 +23,12 @@ proof fn middle_speaks_for(spot: Spot, shape: Shape, rect: Rect, clearance: Int)
   // With a common denominator, go across from the spot and then up or down to the middle.
   (start, end) = (spot.times(2), middle_of(rect).times(spot.parts))
   turn = Spot { x: end.x, y: start.y, parts: start.parts }
-  prove rect.left < rect.right and rect.front < rect.back
-  prove start.is_inside(rect) and end.is_inside(rect) and turn.is_inside(rect)
   same_fraction(shape.edges, spot, 2)
   same_fraction(shape.edges, middle_of(rect), spot.parts)
 
   prove every edge in shape.edges { start.ray_crosses(edge) == turn.ray_crosses(edge) } by {
     step_across(edge, rect, shape.radius + clearance, start, turn)
   }
-
-  prove encloses(shape.edges, start) == encloses(shape.edges, turn)
 
   prove every edge in shape.edges { tells_apart_at_band(edge, turn, end) } by {
     step_along(edge, rect, shape.radius + clearance, turn, end)
@@ -148,11 +144,12 @@ proof fn step_across(edge: Edge, rect: Rect, distance: Int, a: Spot, b: Spot) {
     parts = a.parts * rise
     x = (parts - along) * edge.from.x + along * edge.to.x
     y = (parts - along) * edge.from.y + along * edge.to.y
-    prove rise > 0 and 0 <= along <= parts
     prove y == rise * a.y
     stays_inside(a, rect, rise)
     stays_inside(b, rect, rise)
     geometry.point_stays_outside(edge, rect, distance, parts, along)
+
+    // That point is outside the rectangle, so it's on the same side of both spots.
     prove (rise * a.x < x) == (rise * b.x < x)
     crosses_if_further_right(edge, a, rise, along)
     crosses_if_further_right(edge, b, rise, along)
@@ -189,10 +186,6 @@ proof fn side_gives_crossing(edge: Edge, spot: Spot) {
     } else {
       spot.is_before(edge.from) and spot.side(edge) < 0
     }
-
-  prove (spot.parts * edge.from.x - spot.x) * (spot.parts * edge.to.y - spot.y)
-      - (spot.parts * edge.from.y - spot.y) * (spot.parts * edge.to.x - spot.x)
-    == spot.parts * spot.side(edge)
 }
 
 // An edge that has an end on each side of the spots passes before both or behind both.
@@ -208,11 +201,12 @@ proof fn step_along(edge: Edge, rect: Rect, distance: Int, a: Spot, b: Spot) {
     parts = a.parts * run
     x = (parts - along) * edge.from.x + along * edge.to.x
     y = (parts - along) * edge.from.y + along * edge.to.y
-    prove run > 0 and 0 <= along <= parts
     prove x == run * a.x
     stays_inside(a, rect, run)
     stays_inside(b, rect, run)
     geometry.point_stays_outside(edge, rect, distance, parts, along)
+
+    // Where the edge passes the spots, it's outside the rectangle.
     prove (y < run * a.y and y < run * b.y) or (y > run * a.y and y > run * b.y)
     right_end_decides(edge, a, run, along)
     right_end_decides(edge, b, run, along)
