@@ -21,6 +21,10 @@ test "there are at most three sizes, even if setup is free" {
   expect choice_for([2, 3, 4, 5, 6, 7], 7, 0).catalogue.sizes.size == 3
 }
 
+test "if the work is the same, fewer sizes win" {
+  expect choice_for([4, 2], 4, 0).catalogue.sizes == [4, 2]
+}
+
 test "a pew is divided into the fewest sections, and evenly if there's a choice" {
   expect choice_for([1, 1, 3, 3, 4, 4, 6], 4, 0).catalogue.divide(6) == [3, 3]
   expect choice_for([1, 1, 3, 3, 5, 5, 6], 5, 0).catalogue.divide(6) == [3, 3]

@@ -6,6 +6,7 @@ import ./printout { Printout }
 import ./sketch { Sketch }
 
 const chapel: Str = embed "../examples/chapel.json"
+const readme: Str = embed "../README.md"
 
 // This room is small enough to lay out by hand.
 const oratory: Str = embed "../examples/oratory.json"
@@ -54,6 +55,13 @@ test "prints the report for a file, or for standard input" with scenarios {
   with_tool(() => {
     expect run_command("oratory.json") == CommandResult { stdout: oratory_report }
     expect run_command("-", input: oratory) == CommandResult { stdout: oratory_report }
+  })
+}
+
+test "the chapel's report begins as README.md shows" with scenarios {
+  sample = (readme.cut_text("```text\n").1 else panic("no sample")).cut_text("```").0
+  with_tool(() => {
+    expect run_command("-", input: chapel).stdout.cut_text("\nPEWS\n").0 == sample
   })
 }
 
@@ -199,10 +207,26 @@ test "the printed layout is the one that a plain search finds best" (seed: u32) 
   })
 }
 
+test "a long warning names every pew, in rows past the ninth too" with scenarios {
+  long_hall = oratory.replace("[6600, 1800], [0, 1800]", "[6600, 18000], [0, 18000]")
+  with_tool(() => {
+    // The aisle ends after the second row, and from the fourth on each row is one pew.
+    printed = Printout(run_command("-", input: long_hall).stdout)
+    expect printed.cut_off_pews.last_items(17) == List.filled_by(17, at => "{at + 4}.1")
+  })
+}
+
 test "the warning names just the pews with no straight way in" (seed: u32) with scenarios {
   check_report(seed, (drawn, printed) => {
     cut_off = printed.pews.filter(pew => not model.has_way_in(footprint(pew, drawn), drawn))
     expect printed.cut_off_pews == cut_off.map(pew => pew.name)
     expect printed.cut_off_seats == cut_off.sum(pew => pew.seats)
+
+    fronts = Set.of(printed.pews.map(pew => pew.y))
+    for pew in printed.pews {
+      row = fronts.count(y => y <= pew.y)
+      expect pew.name
+        == "{row}.{printed.pews.count(other => other.y == pew.y and other.x <= pew.x)}"
+    }
   })
 }

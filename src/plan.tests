@@ -16,6 +16,12 @@ test "a long pew is made of sections, with a support at each joint" {
   ]
 }
 
+test "a section may be exactly as long as the delivery limit" {
+  (max_length, sections): (Int, List<Int>) = each((2000, [2000]), (1999, [1000, 1000]))
+  job = Job { ..plain_job(hall(2100, 900)), sections: Sections { max_length } }
+  expect (make(job) else panic("no pew fits")).pews[0].sections == sections
+}
+
 fn pew_at(left: Int, front: Int) -> Pew {
   footprint = Rect { left, right: left + 1100, front, back: front + 500 }
   Pew { footprint, seats: 2, sections: [1000], supports: [] }

@@ -53,6 +53,11 @@ test "each clearance is read as it's given, up to the largest" (
     == [0, 0, exit, exit, obstacle, pillar, pillar, wheelchair_space, wheelchair_space]
 }
 
+test "the optional numbers have the defaults that README.md gives" {
+  job = parse(chapel)
+  expect (job.design.min_seats, job.spacing.step, job.sections.setup_cost) == (2, 10, 10)
+}
+
 test "a circle's odd diameter is rounded up" {
   (diameter, radius) = each((1, 1), (599, 300), (600, 300), (601, 301))
   room = parse(chapel.replace(`"diameter": 600`, "\"diameter\": {diameter}")).room
