@@ -85,17 +85,31 @@ for each section and `setup_cost` for each different size.
 
 ## What's proved, checked and tested
 
-**Proved,** for every plan that's made:
+**Proved,** for every survey that's accepted and every plan that's made:
+- The room has the survey's own outline, features, clearances and legroom, and the pew, spacing and
+  section numbers are kept as given. No circle is made smaller. This begins at the decoded JSON.
 - A pew's length is exactly its counted whole seats and its two ends.
-- A pew's sections add up to its seats, and each fits the delivery limit.
+- A pew's sections add up to its seats. Each is a whole number of seats and fits the delivery limit,
+  and the plan has at most three sizes.
 - Every joint has a support, and no stretch longer than `max_span` goes without one.
-- The tally of sections, supports and ends is exact for the pews that it's given.
-- When the distance test passes a pew and an edge, no point of one is nearer the other than asked.
+- The tally of sections, supports and ends is exact for the pews that it's given. The supports that
+  it lists for a section are those that each pew has under that section.
+- No spacing and offset on the steps has more seats, and there's a plan if any has a seat. This
+  takes each row's seats as trimming finds them. That trimming finds them all is only tested.
 
 **Checked on every run,** before anything is printed: each pew is inside the room, is clear of every
-aisle, exit, wheelchair space and clearance, and has its legroom, with no other pew in it or in the
-pew's own place. That check is built on the proved distance test. The rest of it is only tested:
-which clearance applies, what's inside a shape, and overlaps where the clearance is 0.
+aisle, exit, wheelchair space and clearance, and has its legroom, with no wall, pillar, obstacle,
+wheelchair space or other pew in it. No two pews overlap. It's proved that a plan which passes this
+check keeps those rules, at every point of every pew. That the search's plans always pass is only
+tested. If one didn't, the command would stop with a panic and print no plan.
 
-**Only tested:** that no spacing and offset on the steps has more seats, that no other three sizes
-are less work, reading the survey, the warning about the way in, and the printed text and drawing.
+**Only tested:**
+- That a valid survey is accepted and a wrong one is refused, and the defaults.
+- Trimming a row, and where a pew stands in its gap.
+- That no other sizes are less work, and how ties are broken.
+- The warning about the way in, the printed text and drawing, and the exit codes.
+
+The broadest tests give the command random surveys as text, and read its report back. They measure
+the printed pews against the survey's own numbers, build them from the printed workshop list, and
+compare them with a slow search that has its own geometry. Those rooms have six walls, at most ten
+features and coarse steps. Two scripts in test/ try a cathedral and the largest room, at 1 mm steps.
