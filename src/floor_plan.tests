@@ -40,3 +40,15 @@ test "a very wide room is drawn at a smaller scale" {
   job = plain_job(hall(80_000, 2000))
   expect picture_of(plan_for(job), job).lines().all(line => line.size == 150)
 }
+
+test "the back wall is drawn behind a shallow pew" {
+  var job = plain_job(hall(4100, 2700))
+  job.design.depth = 400
+  job.room.legroom = 500
+  expect picture_of(plan_for(job), job).lines().last() is some(wall) and not wall.has('=')
+}
+
+test "a post between two pews is drawn" {
+  job = plain_job(hall(4900, 900, [round_pillar(each(2150..2350), 650, 50, 0)]))
+  expect picture_of(plan_for(job), job).has('O')
+}
