@@ -1,5 +1,8 @@
 import ./fixtures { block, hall, plain_job, random_room, round_pillar }
+import ./measure { Figure }
 import ./shape { Shape }
+import ./sketch { Sketch }
+import ./survey
 
 // The drawing, without its heading and legend.
 fn picture_of(plan: Plan, job: Job) -> Text {
@@ -51,4 +54,53 @@ test "the back wall is drawn behind a shallow pew" {
 test "a post between two pews is drawn" {
   job = plain_job(hall(4900, 900, [round_pillar(each(2150..2350), 650, 50, 0)]))
   expect picture_of(plan_for(job), job).has('O')
+}
+
+// A printed character, and the floor that it stands for.
+data Tile { column: Int, line: Int, floor: Rect, symbol: Char, is_between_pew_ends: Bool }
+
+// This is empty if no pew fits.
+fn tiles_for(drawn: Sketch) -> List<Tile> {
+  job = survey.parse(drawn.text())
+  finished = plan.make(job) else return []
+  scale = Scale(job.room.outline.bounds, finished.grid)
+  printed = draw(finished, job).lines()
+
+  var tiles = List<Tile>()
+  for at, text in printed[3..printed.size - 3] {
+    line = scale.line_of(scale.bounds.front) + at
+    var is_between_pew_ends = false
+    for column, symbol in text.pad_end(scale.last_column + 1).char_list() {
+      floor = Rect {
+        left: scale.left_of(column),
+        right: scale.left_of(column + 1),
+        front: scale.front_of(line),
+        back: scale.front_of(line + 1),
+      }
+
+      if symbol == '[' { is_between_pew_ends = true }
+      tiles.push(Tile { column, line, floor, symbol, is_between_pew_ends })
+      if symbol == ']' { is_between_pew_ends = false }
+    }
+  }
+
+  tiles
+}
+
+fn Tile.has_some_of(self, figure: Figure) -> Bool { not measure.keeps_away(@floor, figure, 0) }
+
+// A pew that has only one character is a lone =, and has to go somewhere.
+test "no pew is drawn on a wall, a doorway or the centre of a pillar" (seed: u32) {
+  drawn = sketch.draw(seed)
+  outline = drawn.floor().outline
+  var landmarks = drawn.doorways().map(doorway => doorway.figure())
+  for pillar in drawn.pillars {
+    if pillar is :circle(_) { landmarks.push(Figure { ..pillar.figure(), radius: 0 }) }
+  }
+
+  for tile in tiles_for(drawn) {
+    if not tile.is_between_pew_ends { continue }
+    expect measure.keeps_away(tile.floor, outline, 0, inside: true)
+    expect not landmarks.any(landmark => tile.has_some_of(landmark))
+  }
 }

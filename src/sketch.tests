@@ -38,14 +38,17 @@ pub data Clearances {
 
 pub fn Sketch.text(self) -> Text { json.encode(self) }
 
+pub fn Sketch.doorways(self) -> List<Area> {
+  @exits.map(exit => Area.polygon([exit.line.0, exit.line.1]))
+}
+
 pub fn Sketch.floor(self) -> Floor {
-  doorways = @exits.map(exit => Area.polygon([exit.line.0, exit.line.1]))
   Floor {
     outline: Area.polygon(@outline).figure(),
     wall_clearance: @clearances.wall,
     legroom: @clearances.legroom,
     hazards: hazards(@aisles, 0, is_solid: false)
-      + hazards(doorways, @clearances.exit, is_solid: false)
+      + hazards(@doorways(), @clearances.exit, is_solid: false)
       + hazards(@pillars, @clearances.pillar, is_solid: true)
       + hazards(@obstacles, @clearances.obstacle, is_solid: true)
       + hazards(@wheelchair_spaces, @clearances.wheelchair_space, is_solid: true),
