@@ -39,3 +39,5 @@
   limit are at most 20 m. Seat width, depth, span, legroom and exit clearance are at least 200 mm,
   which catches other units.
 - The floor plan is a sketch of at most 150 columns. The list of pews has the exact places.
+- A line of the sketch is no deeper than a pew. A pew's end gives way to anything else that's drawn
+  there, but every pew keeps at least one character.

@@ -1,4 +1,4 @@
-// Draws a plan in text. Each row of pews takes two lines, so that no two rows run together.
+// Draws a plan in text. Each row takes at least two lines, so that no two rows run together.
 import ./geometry { Rect }
 import ./job { Job }
 import ./layout { Grid }
@@ -22,7 +22,7 @@ table style(kind: Kind) -> (Int, Char) {
 }
 
 pub fn draw(plan: Plan, job: Job) -> Text {
-  scale = Scale(job.room.outline.bounds, plan.grid)
+  scale = Scale(job, plan.grid)
   (first_line, last_line) = (scale.line_of(scale.bounds.front), scale.line_of(scale.bounds.back))
   var lines = List<List<Char>>()
   for line in first_line..=last_line {
@@ -43,7 +43,7 @@ pub fn draw(plan: Plan, job: Job) -> Text {
 
   """
     FLOOR PLAN
-    The front is at the top. A character is about {scale.cell_width()} mm wide and {plan.grid.spacing / 2} mm deep.
+    The front is at the top. A character is about {scale.cell_width()} mm wide and {scale.cell_depth()} mm deep.
 
     {picture}
     {legend}
@@ -77,8 +77,12 @@ fn shows_in(feature: Feature, cell: Rect) -> Bool {
 fn draw_pew(edit line: List<Char>, pew: Pew, job: Job, scale: Scale) {
   // The pew takes the cells whose middles it covers, or one cell if it's narrower than that.
   inset = min(scale.cell_width() + 2, pew.footprint.width()) / 2
-  first = scale.column_of(pew.footprint.left + inset)
-  last = scale.column_of(pew.footprint.right - inset)
+  var first = scale.column_of(pew.footprint.left + inset)
+  var last = scale.column_of(pew.footprint.right - inset)
+
+  // It covers only part of the cell at each end, and gives way to what's in the other part.
+  if first < last and line[first] != ' ' { first += 1 }
+  if first < last and line[last] != ' ' { last -= 1 }
   for column in first..=last { line[column] = '=' }
 
   var joint = pew.footprint.left + job.design.end_width
@@ -96,27 +100,37 @@ fn draw_pew(edit line: List<Char>, pew: Pew, job: Job, scale: Scale) {
 
 // The room's left and right extremes are in the middle of the first and last columns. Line 0 begins
 // at the grid's first row, so the lines in front of it are negative.
-type Scale { bounds: Rect, grid: Grid, last_column: Int }
+type Scale { bounds: Rect, grid: Grid, lines_per_row: Int, last_column: Int }
 
-fn Scale.new(bounds: Rect, grid: Grid) -> Scale {
+fn Scale.new(job: Job, grid: Grid) -> Scale {
+  bounds = job.room.outline.bounds
+
+  // A line is no deeper than a pew, so that the pew hides nothing that's behind it.
+  lines_per_row = grid.spacing.ceil_div(job.design.depth)
+
   // A character is a little under half as wide as it's tall.
-  columns = (5 * bounds.width()).ceil_div(grid.spacing)
-  Scale { bounds, grid, last_column: min(columns, max_columns - 1) }
+  columns = (5 * lines_per_row * bounds.width()).ceil_div(2 * grid.spacing)
+  Scale { bounds, grid, lines_per_row, last_column: min(columns, max_columns - 1) }
 }
 
 fn Scale.cell_width(self) -> Int { @bounds.width() / @last_column }
+fn Scale.cell_depth(self) -> Int { @grid.spacing / @lines_per_row }
 
 fn Scale.column_of(self, x: Int) -> Int {
   (2 * (x - @bounds.left) * @last_column + @bounds.width()) / (2 * @bounds.width())
 }
 
-fn Scale.line_of(self, y: Int) -> Int { (2 * (y - @grid.first)).floor_div(@grid.spacing) }
+fn Scale.line_of(self, y: Int) -> Int {
+  (@lines_per_row * (y - @grid.first)).floor_div(@grid.spacing)
+}
 
 fn Scale.left_of(self, column: Int) -> Int {
   @bounds.left + ((2 * column - 1) * @bounds.width()).ceil_div(2 * @last_column)
 }
 
-fn Scale.front_of(self, line: Int) -> Int { @grid.first + (line * @grid.spacing).ceil_div(2) }
+fn Scale.front_of(self, line: Int) -> Int {
+  @grid.first + (line * @grid.spacing).ceil_div(@lines_per_row)
+}
 
 // A cell begins a millimetre early, so that a wall on the border of two cells is inside one.
 fn Scale.cell(self, column: Int, line: Int) -> Rect {

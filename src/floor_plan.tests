@@ -63,7 +63,7 @@ data Tile { column: Int, line: Int, floor: Rect, symbol: Char, is_between_pew_en
 fn tiles_for(drawn: Sketch) -> List<Tile> {
   job = survey.parse(drawn.text())
   finished = plan.make(job) else return []
-  scale = Scale(job.room.outline.bounds, finished.grid)
+  scale = Scale(job, finished.grid)
   printed = draw(finished, job).lines()
 
   var tiles = List<Tile>()
