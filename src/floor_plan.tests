@@ -1,4 +1,5 @@
 import ./fixtures { block, hall, plain_job, random_room, round_pillar }
+import ./geometry { Point }
 import ./measure { Figure }
 import ./shape { Shape }
 import ./sketch { Sketch }
@@ -54,6 +55,25 @@ test "the back wall is drawn behind a shallow pew" {
 test "a post between two pews is drawn" {
   job = plain_job(hall(4900, 900, [round_pillar(each(2150..2350), 650, 50, 0)]))
   expect picture_of(plan_for(job), job).has('O')
+}
+
+test "a radiator against a wall is drawn" {
+  job = plain_job(hall(5000, 2700, [block(:obstacle, 0, 900, 80, 2100)]))
+  expect picture_of(plan_for(job), job).has('X')
+}
+
+test "the front of a thin altar rail is drawn" {
+  outside = [(4000, 0), (4000, 1500), (1000, 1500), (1000, 0)].map(((x, y)) => Point { x, y })
+  inside = [(1050, 0), (1050, 1450), (3950, 1450), (3950, 0)].map(((x, y)) => Point { x, y })
+  rail = Feature { kind: :obstacle, shape: Shape(outside + inside), clearance: 0 }
+  job = plain_job(hall(5000, 3600, [rail]))
+  expect picture_of(plan_for(job), job).contains("X".repeat(15))
+}
+
+test "a doorway on the outer face of a thick wall is drawn" {
+  doorway = Shape([Point { x: 500, y: 4400 }, Point { x: 1500, y: 4400 }])
+  job = plain_job(hall(5400, 3600, [Feature { kind: :exit, shape: doorway, clearance: 1200 }]))
+  expect draw(plan_for(job), job).contains("EEEE")
 }
 
 // A printed character, and the floor that it stands for.
