@@ -2,7 +2,7 @@ import ./fixtures { block, hall, plain_job, random_room, round_pillar }
 import ./geometry { Point }
 import ./measure { Figure }
 import ./shape { Shape }
-import ./sketch { Sketch }
+import ./sketch { Area, Sketch }
 import ./survey
 
 // The drawing, without its heading and legend.
@@ -122,5 +122,60 @@ test "no pew is drawn on a wall, a doorway or the centre of a pillar" (seed: u32
     if not tile.is_between_pew_ends { continue }
     expect measure.keeps_away(tile.floor, outline, 0, inside: true)
     expect not landmarks.any(landmark => tile.has_some_of(landmark))
+  }
+}
+
+// Whether each of these tiles that the area reaches is within two columns and a line of one that
+// shows it, by one of the `symbols`.
+fn is_drawn(area: Area, symbols: Str, tiles: [Tile]) -> Bool {
+  figure = area.figure()
+  reached = tiles.filter(tile => tile.has_some_of(figure))
+  shown = reached.filter(tile => symbols.contains("{tile.symbol}") and not tile.is_between_pew_ends)
+  reached.all(
+    tile => shown.any(
+      other => (other.column - tile.column).abs() <= 2 and (other.line - tile.line).abs() <= 1
+    )
+  )
+}
+
+type Thin = Int where 1 <= it <= 200
+
+test "every part of every feature in the room is drawn near its place" (
+  seed: u32,
+  thickness: Thin,
+) {
+  var drawn = sketch.draw(seed)
+
+  // This thin wedge runs along a wall, or across the room.
+  (tip, (x, y)) = (drawn.outline[seed % 3], drawn.outline[seed % 3 + each(1, 3)])
+  drawn.obstacles.push(:polygon([tip, (x, y), (x + 2 * thickness, y + thickness)]))
+
+  outline = drawn.floor().outline
+  tiles = tiles_for(drawn).filter(tile => tile.has_some_of(outline))
+
+  // After a feature's own symbol come those that may take its character.
+  for area in drawn.wheelchair_spaces { expect is_drawn(area, "WE=", tiles) }
+  for area in drawn.pillars { expect is_drawn(area, "OWE=", tiles) }
+  for area in drawn.obstacles { expect is_drawn(area, "XOWE=", tiles) }
+  for area in drawn.aisles { expect is_drawn(area, ".#XOWE=", tiles) }
+}
+
+test "the whole of every doorway is drawn, even if it's off its wall" (seed: u32) {
+  var drawn = sketch.draw(seed)
+  shift = each(-1, 0, 1) * drawn.clearances.exit / 2
+  for edit exit in drawn.exits {
+    ((x1, y1), (x2, y2)) = exit.line
+    exit.line = ((x1 + shift, y1 + shift), (x2 + shift, y2 + shift))
+  }
+
+  tiles = tiles_for(drawn)
+  if tiles.is_empty() { return }
+
+  (first, last) = (tiles[0].floor, tiles[tiles.size - 1].floor)
+  for doorway in drawn.doorways() {
+    expect is_drawn(doorway, "E=", tiles)
+    for end in doorway.figure().corners {
+      expect first.left <= end.x < last.right and first.front <= end.y < last.back
+    }
   }
 }
