@@ -41,3 +41,6 @@
 - The floor plan is a sketch of at most 150 columns. The list of pews has the exact places.
 - A line of the sketch is no deeper than a pew. A pew's end gives way to anything else that's drawn
   there, but every pew keeps at least one character.
+- The sketch shows every doorway, and every part of a feature that's in the room, to within two
+  columns and a line. If several need one character, it goes to an exit, and then to a wheelchair
+  space, a pillar, an obstacle, a wall and an aisle.

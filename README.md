@@ -14,9 +14,9 @@ FLOOR PLAN
 The front is at the top. A character is about 179 mm wide and 450 mm deep.
 
              ##########################################
-            ##  XXXXXXXXXXXXXXXXXXXXXXXXXXXXXXXXXXXX  ##
-           ##     XXXXXXXXXXXXXXXXXXXXXXXXXXXXXXXX     ##
-         ###        XXXXXXXXXXXXXXXXXXXXXXXXXXXX        ###
+            ## XXXXXXXXXXXXXXXXXXXXXXXXXXXXXXXXXXXXXX ##
+           ##    XXXXXXXXXXXXXXXXXXXXXXXXXXXXXXXXXX    ##
+         ###      XXXXXXXXXXXXXXXXXXXXXXXXXXXXXXXX      ###
         ##               WWWWW........                    ##
        ## [=======|=====]WWWWW........[=====|=======|====] ##
       ##                 WWWWW........                      ##

@@ -27,7 +27,7 @@ pub fn draw(plan: Plan, job: Job) -> Text {
   var lines = List<List<Char>>()
   for line in first_line..=last_line {
     lines.push(
-      List.filled_by(scale.last_column + 1, column => symbol(scale.cell(column, line), job.room))
+      List.filled_by(scale.last_column + 1, column => symbol(column, line, scale, job.room))
     )
   }
 
@@ -51,27 +51,46 @@ pub fn draw(plan: Plan, job: Job) -> Text {
     """
 }
 
-fn symbol(cell: Rect, room: Room) -> Char {
-  styles = room.features.filter_map(feature => if shows_in(feature, cell) {
-    some(style(feature.kind))
-  } else {
-    none
+fn symbol(column: Int, line: Int, scale: Scale, room: Room) -> Char {
+  styles = room.features.filter_map(feature => {
+    if shows_in(feature, column, line, scale, room) { some(style(feature.kind)) } else { none }
   })
 
   (_, top) = styles.max() else (0, ' ')
+  cell = scale.cell(column, line)
   if top == 'E' or room.outline.surrounds(cell, 0) { return top }
-  if room.outline.is_clear_of(cell, 0) { ' ' } else { '#' }
+  if room.outline.is_clear_of(cell, 0) { return ' ' }
+
+  // An aisle that was drawn in a wall would look like a way out.
+  if top is ' ' | '.' { '#' } else { top }
 }
 
-// A feature shows in a cell if it covers the middle, or is small enough to slip between middles.
-fn shows_in(feature: Feature, cell: Rect) -> Bool {
+fn shows_in(feature: Feature, column: Int, line: Int, scale: Scale, room: Room) -> Bool {
+  cell = scale.cell(column, line)
   if feature.shape.is_clear_of(cell, 0) { return false }
+  if feature.kind == :exit or fills(feature, cell, room) { return true }
+
+  // A part that fills no cell nearby, such as a radiator on a wall, shows in all that it meets.
+  for near_line in line - 1..=line + 1 {
+    for near_column in column - 2..=column + 2 {
+      if fills(feature, scale.cell(near_column, near_line), room) { return false }
+    }
+  }
+
+  true
+}
+
+// Inside the room, a pillar or an obstacle fills every cell that it meets, so that it has no gaps.
+// Anything else has to cover the cell's middle, or be small enough to slip between middles.
+fn fills(feature: Feature, cell: Rect, room: Room) -> Bool {
+  if feature.shape.is_clear_of(cell, 0) or not room.outline.surrounds(cell, 0) { return false }
+  if feature.kind is :pillar | :obstacle { return true }
 
   bounds = feature.shape.bounds
   is_small = bounds.width() < 2 * cell.width() or bounds.depth() < 2 * cell.depth()
   (x, y) = (cell.left + cell.width() / 2, cell.front + cell.depth() / 2)
   middle = Rect { left: x, right: x, front: y, back: y }.grown(1)
-  is_small or feature.kind == :exit or not feature.shape.is_clear_of(middle, 0)
+  is_small or not feature.shape.is_clear_of(middle, 0)
 }
 
 fn draw_pew(edit line: List<Char>, pew: Pew, job: Job, scale: Scale) {
@@ -98,12 +117,15 @@ fn draw_pew(edit line: List<Char>, pew: Pew, job: Job, scale: Scale) {
   }
 }
 
-// The room's left and right extremes are in the middle of the first and last columns. Line 0 begins
+// The left and right of the bounds are in the middle of the first and last columns. Line 0 begins
 // at the grid's first row, so the lines in front of it are negative.
 type Scale { bounds: Rect, grid: Grid, lines_per_row: Int, last_column: Int }
 
 fn Scale.new(job: Job, grid: Grid) -> Scale {
-  bounds = job.room.outline.bounds
+  // A doorway may have been measured on the outer face of its wall.
+  exits = job.room.features.filter(feature => feature.kind == :exit)
+  edges = job.room.outline.edges + exits.flat_map(exit => exit.shape.edges)
+  bounds = Rect.around(edges.map(edge => edge.from))
 
   // A line is no deeper than a pew, so that the pew hides nothing that's behind it.
   lines_per_row = grid.spacing.ceil_div(job.design.depth)

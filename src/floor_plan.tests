@@ -130,7 +130,12 @@ test "no pew is drawn on a wall, a doorway or the centre of a pillar" (seed: u32
 fn is_drawn(area: Area, symbols: Str, tiles: [Tile]) -> Bool {
   figure = area.figure()
   reached = tiles.filter(tile => tile.has_some_of(figure))
-  shown = reached.filter(tile => symbols.contains("{tile.symbol}") and not tile.is_between_pew_ends)
+
+  // The drawing's cells overlap by a millimetre.
+  shown = tiles
+    .filter(tile => symbols.contains("{tile.symbol}") and not tile.is_between_pew_ends)
+    .filter(tile => not measure.keeps_away(tile.floor.grown(1), figure, 0))
+
   reached.all(
     tile => shown.any(
       other => (other.column - tile.column).abs() <= 2 and (other.line - tile.line).abs() <= 1
@@ -148,7 +153,11 @@ test "every part of every feature in the room is drawn near its place" (
 
   // This thin wedge runs along a wall, or across the room.
   (tip, (x, y)) = (drawn.outline[seed % 3], drawn.outline[seed % 3 + each(1, 3)])
-  drawn.obstacles.push(:polygon([tip, (x, y), (x + 2 * thickness, y + thickness)]))
+  wedge = Area.polygon([tip, (x, y), (x + 2 * thickness, y + thickness)])
+  drawn.obstacles.push(wedge)
+  drawn.wheelchair_spaces.retain(
+    space => measure.keeps_away(Rect.around(space.figure().corners), wedge.figure(), 0)
+  )
 
   outline = drawn.floor().outline
   tiles = tiles_for(drawn).filter(tile => tile.has_some_of(outline))
