@@ -37,6 +37,19 @@ test "of two layouts with the same seats, the one with fewer different parts win
   expect layout.catalogue.sizes == [4]
 }
 
+test "a layout doesn't win by needing one-seat sections" {
+  // At the front the two rows have 1 and 4 seats, and a little further back they have 2 and 3.
+  obstacles = [
+    block(:obstacle, 600, 0, 2100, 100),
+    block(:obstacle, 1100, 0, 2100, 500),
+    block(:obstacle, 1600, 1850, 2100, 1900),
+  ]
+
+  var job = plain_job(hall(2100, 1900, obstacles))
+  job.design.min_seats = 1
+  expect layout_of(job).catalogue.sizes == [3, 2]
+}
+
 test "there's no layout if no pew fits, even if one would in a wheelchair space" {
   expect best(plain_job(hall(2100, 899))) is none
   expect best(plain_job(hall(1500, 1400, [block(:wheelchair_space, 0, 0, 900, 1400)]))) is none
