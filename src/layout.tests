@@ -1,4 +1,5 @@
 import ./fixtures { block, hall, plain_job, random_room }
+import ./job { Sections }
 import ./room { Room }
 
 fn layout_of(job: Job) -> Layout { best(job) else panic("no pew fits") }
@@ -48,6 +49,20 @@ test "a layout doesn't win by needing one-seat sections" {
   var job = plain_job(hall(2100, 1900, obstacles))
   job.design.min_seats = 1
   expect layout_of(job).catalogue.sizes == [3, 2]
+}
+
+test "allowing one-seat pews brings in one-seat sections only to gain a seat" {
+  // The room narrows at these places, so that its two rows often trade seats as they move back.
+  obstacles = [0, 400, 1800].map(y => block(:obstacle, 100 + 500 * each(1..=3), y, 2600, y + 50))
+  var job = plain_job(hall(each(1600, 2100, 2600), 1900, obstacles))
+  job.sections = Sections { max_length: each(1000, 1500, 2500), setup_cost: each(0, 3, 100) }
+  without = best(job) else return
+
+  job.design.min_seats = 1
+  layout = layout_of(job)
+  if layout.catalogue.sizes.has(1) and not without.catalogue.sizes.has(1) {
+    expect layout.pews.sum(pew => pew.seats) > without.pews.sum(pew => pew.seats)
+  }
 }
 
 test "there's no layout if no pew fits, even if one would in a wheelchair space" {

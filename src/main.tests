@@ -202,7 +202,7 @@ test "the printed layout is the one that a plain search finds best" (seed: u32) 
     expect model.best(drawn) == model.Layout {
       spacing: printed.spacing,
       pews: printed.pews.map(pew => model.Pew { x: pew.x, y: pew.y, seats: pew.seats }),
-      effort: (work, sizes.size, sizes[sizes.size - 1] - sizes[0]),
+      effort: (sizes.has(1), work, sizes.size, sizes[sizes.size - 1] - sizes[0]),
     }
   })
 }

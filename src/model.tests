@@ -5,8 +5,9 @@ import ./sketch { Sketch }
 
 pub data Pew { x: Int, y: Int, seats: Int }
 
-// The work of making the sections, the number of sizes, and how far apart they are in seats.
-pub type Effort = (Int, Int, Int)
+// Whether there are one-seat sections, which come last whatever they save. Then the work of making
+// the sections, the number of sizes, and how far apart they are in seats.
+pub type Effort = (Bool, Int, Int, Int)
 
 pub data Layout { spacing: Int, pews: List<Pew>, effort: Effort }
 
@@ -97,7 +98,7 @@ pub fn has_way_in(pew: Rect, drawn: Sketch) -> Bool {
 }
 
 fn least_effort(pews: [Pew], drawn: Sketch) -> Effort {
-  var options = List<(Bool, Effort)>()  // One-seat sections come last, whatever they save.
+  var options = List<Effort>()
   for a in 1..=drawn.sections.max_length / drawn.pew.seat_width {
     for b in 1..=a {
       for c in 1..=b {
@@ -105,12 +106,12 @@ fn least_effort(pews: [Pew], drawn: Sketch) -> Effort {
         if counts.size < pews.size { continue }
 
         sizes = Set.of([a, b, c]).size
-        options.push((c == 1, (counts.sum() + sizes * drawn.sections.setup_cost, sizes, a - c)))
+        options.push((c == 1, counts.sum() + sizes * drawn.sections.setup_cost, sizes, a - c))
       }
     }
   }
 
-  (options.min() else panic("one-seat sections make any pew")).1
+  options.min() else panic("one-seat sections make any pew")
 }
 
 // Tries every number of sections of each size.
