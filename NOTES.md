@@ -29,7 +29,7 @@
 - Offsets begin where a row first has its legroom and clearance from the very front of the outline.
 - A pew with an aisle at just one end stands against it. Any other stands as near the middle of the
   room as it can.
-- One-seat sections are used only if no larger sizes can make all the pews.
+- One-seat sections are used only if larger sizes can't make any layout with the most seats.
 - A section has the fewest supports that `max_span` allows, evenly spaced.
 - A circle's odd diameter is rounded up.
 - A survey is refused if it has an unknown field, a polygon that crosses itself, a feature whose

@@ -81,7 +81,7 @@ An area is `{"rectangle": [corner, opposite corner]}`, `{"circle": {"at": point,
 or `{"polygon": [point, point, point, …]}`.
 
 The layout with the most seats wins. Of those, the one that's least work to make wins, counting one
-for each section and `setup_cost` for each different size.
+for each section and `setup_cost` for each different size. One-seat sections are a last resort.
 
 ## What's proved, checked and tested
 

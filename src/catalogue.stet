@@ -25,7 +25,8 @@ pub spec fn Catalogue.is_within(self, largest: Int) -> Bool {
 
 // Lower is better, and earlier fields count first.
 pub data Rank {
-  cost: Int,  // the number of sections, and a setup cost for each size
+  has_stools: Bool,  // whether there are one-seat sections
+  cost: Int,         // the number of sections, and a setup cost for each size
   size_count: Int,
   spread: Int,  // how much larger the largest size is than the smallest
 }
@@ -134,5 +135,6 @@ fn Search.rank(self, catalogue: Catalogue) -> Rank? {
     if count > 0 { cost += count * try catalogue.fewest[seats] }
   }
 
-  Rank { cost, size_count: sizes.size, spread: sizes[0] - sizes[sizes.size - 1] }
+  smallest = sizes[sizes.size - 1]
+  Rank { has_stools: smallest == 1, cost, size_count: sizes.size, spread: sizes[0] - smallest }
 }
