@@ -42,3 +42,19 @@ test "a simple polygon has an area, and doesn't cross or touch itself" {
   expect not polygon([(0, 0), (5, 5), (9, 9)]).is_simple_polygon()
   expect not polygon([(0, 0), (5, 5)]).is_simple_polygon()
 }
+
+test "a polygon is simple just if a walk around it comes to no point twice" {
+  corners = List.filled_by(each(3, 4), _ => (each(0..3), each(0..3)))
+
+  // On so small a grid, two edges can only cross at a whole number of these steps.
+  steps = 120
+  var visited = Set<(Int, Int)>()
+  for at, (x, y) in corners {
+    (next_x, next_y) = corners[(at + 1) % corners.size]
+    for step in 0..steps {
+      visited.add((steps * x + step * (next_x - x), steps * y + step * (next_y - y)))
+    }
+  }
+
+  expect polygon(corners).is_simple_polygon() == (visited.size == steps * corners.size)
+}

@@ -69,6 +69,8 @@ test "a polygon may repeat a corner, but not cross itself" {
   expect verdict("[0, 5000]]", "[0, 5000], [0, 5000], [2500, 0]]") == "accepted"
   expect verdict("[12000, 11000], [0, 11000]", "[0, 11000], [12000, 11000]")
     == "outline: crosses or touches itself"
+  expect verdict("[8500, 1500], [3500, 1500]", "[3500, 1500], [8500, 1500]")
+    == "obstacles[0]: crosses or touches itself"
   expect verdict(", [8500, 1500], [3500, 1500]", "") == "obstacles[0]: needs at least three corners"
   expect verdict("[2500, 0], [9500, 0], [8500, 1500], [3500, 1500]", "")
     == "obstacles[0]: needs at least three corners"
@@ -76,6 +78,7 @@ test "a polygon may repeat a corner, but not cross itself" {
 
 test "a feature that has no area or isn't in the room is refused" {
   expect verdict("[6750, 11000]", "[5250, 11000]") == "aisles[0]: has no area"
+  expect verdict("[6750, 11000]", "[6750, 1500]") == "aisles[0]: has no area"
   expect verdict("[10000, 6500]", "[100000, 6500]") == "pillars[1]: is outside the outline"
   expect verdict("[10000, 6500]", "[12000, 6500]") == "accepted"
 
@@ -89,6 +92,7 @@ test "a wheelchair space that couldn't be used is refused" {
     "[[11500, 8000], [12400, 9400]]",
     "[[9000, 6000], [9900, 7400]]",
     "[[4000, 2000], [4900, 3400]]",
+    "[[7000, 1499], [7900, 2900]]",
   )
   expect verdict("[[6750, 8400], [7650, 9800]]", place)
     == "wheelchair_spaces[1]: overlaps a wall, a pillar, an obstacle or another wheelchair space"
