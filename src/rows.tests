@@ -45,7 +45,22 @@ test "a pillar cuts a pew off from the aisle only if it's in the legroom" {
 type Decimetres = Int where 0 <= it <= 85
 
 test "a row's pews are allowed, and no longer or further pew would be" (seed: u32, at: Decimetres) {
-  (room, front) = (random_room(seed), at * 100)
+  check_row(random_room(seed), at * 100)
+}
+
+test "a row is trimmed in a room with many bays" (seed: u32, bays: [Decimetres; 7]) {
+  // The back wall steps in and out at each metre, so a row may leave the room and come back.
+  var corners: List<Point> = [Point { x: 3500, y: 0 }, Point { x: -3500, y: 0 }]
+  for at, bay in bays {
+    (x, y) = (1000 * at - 3500, 1000 + 100 * bay)
+    corners += [Point { x, y }, Point { x: x + 1000, y }]
+  }
+
+  corners.dedup()
+  check_row(Room { ..random_room(seed), outline: Shape(corners) }, each(1000, 3000, 5000))
+}
+
+fn check_row(room: Room, front: Int) {
   pews = fill(room, plain_design, front)
   for pew in pews {
     expect measure.is_allowed(pew.footprint, room)
