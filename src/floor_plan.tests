@@ -52,6 +52,18 @@ test "the back wall is drawn behind a shallow pew" {
   expect picture_of(plan_for(job), job).lines().last() is some(wall) and not wall.has('=')
 }
 
+test "the heading gives the scale of a row that takes three lines" {
+  var job = plain_job(hall(4800, 2600))
+  job.design.depth = 400
+  job.spacing.max = 900
+  expect draw(plan_for(job), job).contains("about 120 mm wide and 300 mm deep")
+}
+
+test "an aisle makes no gap in a wall" {
+  job = plain_job(hall(5000, 2700, [block(:aisle, 0, 900, 80, 2100)]))
+  expect picture_of(plan_for(job), job).lines().all(line => line.starts_with("#"))
+}
+
 test "a post between two pews is drawn" {
   job = plain_job(hall(4900, 900, [round_pillar(each(2150..2350), 650, 50, 0)]))
   expect picture_of(plan_for(job), job).has('O')
