@@ -3,12 +3,22 @@
 ## Open questions about the spec
 - **Should a pew count if it has no straight path to an aisle?** The spec doesn't rule it out, and
   people can often step around a pillar. So it's counted, and named in a warning with its seats. A
-  wheelchair space blocks a path too.
+  wheelchair space blocks a path too. Even a pew that a screen seals off is counted.
+- **Must a wheelchair space or an exit have a way to an aisle?** Only the survey's aisles are kept
+  clear, so pews can surround either one, with no warning. They could be named as pews are.
+- **May a wheelchair space be in an aisle, or in front of an exit?** It's accepted and counted. It
+  could be refused.
+- **Must a doorway be on the outline, and have a width?** No. Its clearance is measured from the
+  line as given. So if it's drawn on the outer face of a wall that's as thick as the clearance, a
+  pew can stand across the opening. It could be refused, or moved to the inner face.
+- **If one pew needs a one-seat section, may the others use them too?** They may, wherever that's
+  less work, so a small room can be made wholly of them. They could be kept to the fewest.
 - **Should seats be given up for fewer different parts?** They aren't. Parts only break a tie.
 - **Does the delivery limit include a pew's ends?** No: ends and supports are fitted on site.
 - **May a joint fall within a seat?** No: a section is a whole number of seats long.
 - **Must all rows line up?** They do. The room has one spacing and offset, across any aisle, and all
-  rows are straight and face one way. A transept needs a survey of its own.
+  rows are straight and face one way. A transept needs a survey of its own. An offset for each side
+  of a cross aisle would sometimes gain a row.
 
 ## Rules that must always hold
 1. No pew stands outside the room, or in an aisle, an exit or a required clearance.

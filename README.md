@@ -58,7 +58,7 @@ Make  Part
 ```
 
 Pass `-` to read standard input. The exit code is 1 if no pew fits, 2 if the survey can't be read
-or is wrong, and 3 if the output was lost.
+or is wrong, and 3 if the output was lost. A closed pipe, as after `| head`, ends it with 141.
 
 ## The survey
 
@@ -69,7 +69,7 @@ A point is `[x, y]`, with x to the right and y toward the back. Rows run along x
 |-|-|
 | `outline` | The floor's corners, in order around the room |
 | `aisles` | A list of areas |
-| `exits` | A list of doorways, each `{"line": [point, point]}` |
+| `exits` | A list of doorways, each `{"line": [point, point]}`. Draw each on the outline, since its clearance is measured from that line |
 | `wheelchair_spaces` | A list of rectangles |
 | `pillars`, `obstacles` | Optional lists of areas. An obstacle is anything else in the way, such as the chancel |
 | `clearances` | The `legroom` in front of a pew, and its least distance from a `wall`, `pillar`, `obstacle`, `exit` and `wheelchair_space`. All six are needed |
@@ -79,6 +79,8 @@ A point is `[x, y]`, with x to the right and y toward the back. Rows run along x
 
 An area is `{"rectangle": [corner, opposite corner]}`, `{"circle": {"at": point, "diameter": 600}}`
 or `{"polygon": [point, point, point, …]}`.
+
+Draw an aisle to every exit and wheelchair space. Nothing else keeps a way to them clear.
 
 The layout with the most seats wins. Of those, the one that's least work to make wins, counting one
 for each section and `setup_cost` for each different size. One-seat sections are a last resort.
@@ -112,4 +114,5 @@ tested. If one didn't, the command would stop with a panic and print no plan.
 The broadest tests give the command random surveys as text, and read its report back. They measure
 the printed pews against the survey's own numbers, build them from the printed workshop list, and
 compare them with a slow search that has its own geometry. Those rooms have six walls, at most ten
-features and coarse steps. Two scripts in test/ try a cathedral and the largest room, at 1 mm steps.
+features and coarse steps. Their drawings are measured too, and trimming is also tried in rooms of
+up to sixteen walls. Two scripts in test/ try a cathedral and the largest room, at 1 mm steps.
