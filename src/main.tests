@@ -3,7 +3,7 @@ import server/scenarios { CommandResult, run_command }
 import ./geometry { Rect }
 import ./model
 import ./printout { Printout }
-import ./sketch { Sketch }
+import ./sketch { Exit, Sketch }
 
 const chapel: Str = embed "../examples/chapel.json"
 const readme: Str = embed "../README.md"
@@ -92,6 +92,106 @@ test "exits with 2 if the survey is missing or wrong" with scenarios {
     expect run_command("-", input: `{}`)
       == CommandResult { exit_code: 2, stderr: "pews: outline: is needed\n" }
   })
+}
+
+// A room of 6 m by 4 m, with a door at the back of its aisle.
+const nave = Sketch {
+  outline: [(0, 0), (6000, 0), (6000, 4000), (0, 4000)],
+  aisles: [:rectangle((2600, 0), (3800, 4000))],
+  exits: [Exit { line: ((2700, 4000), (3700, 4000)) }],
+  wheelchair_spaces: [],
+  pillars: [],
+  obstacles: [],
+  clearances: sketch.Clearances {
+    legroom: 400,
+    wall: 0,
+    pillar: 0,
+    obstacle: 0,
+    exit: 900,
+    wheelchair_space: 0,
+  },
+  pew: sketch.Pew { seat_width: 500, depth: 500, end_width: 50, max_span: 1500, min_seats: 2 },
+  row_spacing: sketch.Spacing { min: 900, max: 900, step: 100 },
+  sections: sketch.Sections { max_length: 2500, setup_cost: 10 },
+}
+
+fn check_refused(drawn: Sketch, item: Str) {
+  with_tool(() => {
+    run = run_command("-", input: drawn.text())
+    expect (run.exit_code, run.stdout) == (2, "")
+    expect run.stderr.starts_with("pews: {item}: ")
+  })
+}
+
+fn check_prints(drawn: Sketch, stdout: Str) {
+  with_tool(() => {
+    expect run_command("-", input: drawn.text()) == CommandResult { stdout }
+  })
+}
+
+test "a doorway that's outside the room is refused" with scenarios {
+  on_outer_face = Exit { line: ((-900, 1500), (-900, 2500)) }
+  check_refused(Sketch { ..nave, exits: nave.exits + [on_outer_face] }, "exits[1]")
+}
+
+test "a doorway with one end just too far out is refused" with scenarios {
+  check_refused(Sketch { ..nave, exits: [Exit { line: ((2700, 4000), (3700, 4026)) }] }, "exits[0]")
+}
+
+test "a doorway that's too narrow is refused" with scenarios {
+  narrow = Exit { line: ((0, 1500), (0, each(1500, 1699))) }
+  check_refused(Sketch { ..nave, exits: nave.exits + [narrow] }, "exits[1]")
+}
+
+test "a doorway may be 25 mm out, 200 mm wide or inside the room" with scenarios {
+  drawn = Sketch {
+    ..nave,
+    exits: [Exit { line: ((2700, 4025), (3700, 4025)) }, Exit { line: ((5600, 600), (5600, 800)) }],
+    wheelchair_spaces: [:rectangle((3800, 0), (4700, 1400))],
+    obstacles: [:rectangle((5600, 0), (6000, 1400))],
+  }
+
+  check_prints(drawn, """
+    FLOOR PLAN
+    The front is at the top. A character is about 176 mm wide and 450 mm deep.
+
+    ###################################
+    #[=======|====].......WWWWW     EX#
+    #              .......WWWWW     XX#
+    #[=======|====].......          XX#
+    #              .......            #
+    #[=======|====].......[====|=====]#
+    #              .......            #
+    # [=======]    .......    [====]  #
+    #              .......            #
+    ###############EEEEEEE#############
+
+    [==|==] pew, with a joint   . aisle   W wheelchair space   E exit
+    O pillar   X obstacle   # wall
+
+    SEAT COUNT
+    24 seats in 6 pews, and 1 wheelchair space
+    4 rows at a spacing of 900 mm
+
+    WORKSHOP LIST
+    Make  Part
+       4  3-seat section, 1500 mm long
+       6  2-seat section, 1000 mm long
+       4  support
+       6  left end
+       6  right end
+
+    PEWS
+    x and y are the front left corner. Supports are measured from inside the left end.
+    Pew     x     y  Length  Seats  Sections     Supports at
+    1.1     0   400    2600      5  1500 + 1000  1500
+    2.1     0  1300    2600      5  1500 + 1000  1500
+    3.1     0  2200    2600      5  1500 + 1000  1500
+    3.2  3800  2200    2100      4  1000 + 1000  1000
+    4.1   306  3100    1600      3  1500         -
+    4.2  4494  3100    1100      2  1000         -
+
+    """)
 }
 
 // Gives the command a random survey's text, and passes on what it prints. The command may only give
