@@ -70,6 +70,11 @@ pub spec fn are_apart(edge: Edge, rect: Rect, distance: Int) -> Bool {
   }
 }
 
+// Some point of the edge is at most `distance` from this one.
+pub spec fn comes_within(edge: Edge, point: Point, distance: Int) -> Bool {
+  any pair: PointPair { pair.lies_at(point) and pair.is_near(edge, distance) }
+}
+
 // The point that's `along / parts` of the way along an edge, and the point (x / parts, y / parts).
 // These are fractions so that the claim also covers the points between whole millimetres.
 spec data PointPair { parts: Int, along: Int, x: Int, y: Int }
@@ -78,6 +83,14 @@ spec fn PointPair.lies_on(self, rect: Rect) -> Bool {
   0 <= @along <= @parts
     and @parts * rect.left <= @x <= @parts * rect.right
     and @parts * rect.front <= @y <= @parts * rect.back
+}
+
+spec fn PointPair.lies_at(self, point: Point) -> Bool {
+  @parts > 0 and 0 <= @along <= @parts and @x == @parts * point.x and @y == @parts * point.y
+}
+
+spec fn PointPair.is_near(self, edge: Edge, distance: Int) -> Bool {
+  @dx(edge) * @dx(edge) + @dy(edge) * @dy(edge) <= (@parts * distance) * (@parts * distance)
 }
 
 spec fn PointPair.is_apart(self, edge: Edge, distance: Int) -> Bool {

@@ -24,6 +24,25 @@ pub fn Floor.is_open(self, rect: Rect) -> Bool {
     and @hazards.all(hazard => not hazard.is_solid or keeps_away(rect, hazard.figure, 0))
 }
 
+// Rule 8 of NOTES.md.
+pub fn Floor.allows_doorway(self, doorway: Figure) -> Bool {
+  [from, to] = doorway.corners else panic("a doorway has two ends")
+  reaches(F64(to.x - from.x).hypot(F64(to.y - from.y)), 200)
+    and doorway.corners.all(end => distance_outside(end, @outline.corners) <= 25.0 + 1e-9)
+}
+
+fn distance_outside(point: Point, corners: [Point]) -> F64 {
+  spot = Rect { left: point.x, right: point.x, front: point.y, back: point.y }
+  if winds_around(corners, spot) { return 0.0 }
+
+  var nearest = F64.infinity()
+  for at, from in corners {
+    nearest = min(nearest, point_to_edge(point, from, corners[(at + 1) % corners.size]))
+  }
+
+  nearest
+}
+
 pub fn is_allowed(pew: Rect, room: Room) -> Bool {
   Floor {
     outline: figure_of(room.outline),

@@ -100,6 +100,12 @@ pub spec fn Shape.has_none_of(self, rect: Rect) -> Bool {
   }
 }
 
+// The point is inside the polygon, or at most `margin` from the shape's border.
+pub spec fn Shape.comes_within(self, point: Point, margin: Int) -> Bool {
+  encloses(@edges, Spot { x: point.x, y: point.y, parts: 1 })
+    or any edge in @edges { geometry.comes_within(edge, point, @radius + margin) }
+}
+
 // The point (x / parts, y / parts), which may lie between whole millimetres.
 spec data Spot { x: Int, y: Int, parts: Int }
 

@@ -50,6 +50,8 @@ pub fn parse(source: [u8]) -> Job {
     json.decode_strict<Survey>(source) returns given and given.is_read_as(result)
   }
 
+  claim if succeeds { result.room.has_sound_doorways() }
+
   survey = json.decode_strict<Survey>(source) catch e {
     fail if e.path.is_empty() { Invalid { message: "{e}" } } else { invalid(e.path, "{e.reason}") }
   }

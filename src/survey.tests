@@ -1,3 +1,6 @@
+import random
+import ./sketch { Sketch }
+
 const chapel: Str = embed "../examples/chapel.json"
 
 // What's said about the chapel's file after one edit to it.
@@ -85,6 +88,35 @@ test "a feature that has no area or isn't in the room is refused" {
   // The wall is at 12000, and this pillar's radius and clearance come to 400.
   expect verdict("[10000, 6500]", "[12400, 6500]") == "accepted"
   expect verdict("[10000, 6500]", "[12401, 6500]") == "pillars[1]: is outside the outline"
+}
+
+// The item that the refusal names, or none if the survey is accepted.
+fn refused_item(drawn: Sketch) -> Text? {
+  _ = parse(drawn.text()) catch e { return e.message.cut(':').0 }
+  none
+}
+
+fn nudged(position: sketch.Position, most: Int, edit rng: random.Rng) -> sketch.Position {
+  (position.0 + rng.below(2 * most + 1) - most, position.1 + rng.below(2 * most + 1) - most)
+}
+
+test "a doorway is refused just if it measures too narrow or too far out" (seed: u32) {
+  var drawn = sketch.draw(seed), rng = random.new(seed)
+  drawn.wheelchair_spaces = []
+  for at, from in drawn.outline {
+    // One end is near a corner or a wall, and the other is close by or anywhere.
+    to = drawn.outline[(at + 1) % drawn.outline.size]
+    for place in [from, ((from.0 + to.0) / 2, (from.1 + to.1) / 2)] {
+      end = nudged(place, 40, edit rng)
+      other = nudged(end, [250, 4000][rng.below(2)], edit rng)
+      drawn.exits = [
+        sketch.Exit { line: if rng.chance(0.5) { (end, other) } else { (other, end) } },
+      ]
+
+      is_sound = drawn.floor().allows_doorway(drawn.doorways()[0].figure())
+      expect refused_item(drawn) == if is_sound { none } else { some("exits[0]") }
+    }
+  }
 }
 
 test "a wheelchair space that couldn't be used is refused" {
