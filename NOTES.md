@@ -8,9 +8,6 @@
   clear, so pews can surround either one, with no warning. They could be named as pews are.
 - **May a wheelchair space be in an aisle, or in front of an exit?** It's accepted and counted. It
   could be refused.
-- **Must a doorway be on the outline, and have a width?** No. Its clearance is measured from the
-  line as given. So if it's drawn on the outer face of a wall that's as thick as the clearance, a
-  pew can stand across the opening. It could be refused, or moved to the inner face.
 - **If one pew needs a one-seat section, may the others use them too?** They may, wherever that's
   less work, so a small room can be made wholly of them. They could be kept to the fewest.
 - **Should seats be given up for fewer different parts?** They aren't. Parts only break a tie.
@@ -28,6 +25,8 @@
 5. Every section fits the delivery length limit, and a pew's sections add up to that pew.
 6. Every joint has a support under it.
 7. The workshop list has exactly the parts for the pews on the plan.
+8. No plan is printed for a survey with a doorway that's under 200 mm wide, or has an end more than
+   25 mm outside the room.
 
 ## Other rules
 - The estimator places the wheelchair spaces, and they're never moved or counted as seats.

@@ -183,11 +183,17 @@ test "every part of every feature in the room is drawn near its place" (
 
 test "the whole of every doorway is drawn, even if it's off its wall" (seed: u32) {
   var drawn = sketch.draw(seed)
-  shift = each(-1, 0, 1) * drawn.clearances.exit / 2
+  shift = each(-1, 0, 1) * each(16, drawn.clearances.exit / 2)
   for edit exit in drawn.exits {
     ((x1, y1), (x2, y2)) = exit.line
     exit.line = ((x1 + shift, y1 + shift), (x2 + shift, y2 + shift))
   }
+
+  // A doorway that has moved too far out would be refused.
+  floor = drawn.floor()
+  drawn.exits.retain(
+    exit => floor.allows_doorway(Area.polygon([exit.line.0, exit.line.1]).figure())
+  )
 
   tiles = tiles_for(drawn)
   if tiles.is_empty() { return }

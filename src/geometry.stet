@@ -145,7 +145,31 @@ fn has_gap(edge: Edge, rect: Rect, distance: Int, direction: Point) -> Bool {
   scale > 0 and gap >= 0 and i128(gap) * gap >= i128(distance) * distance * scale
 }
 
+fn way(from: Point, to: Point) -> Point { Point { x: to.x - from.x, y: to.y - from.y } }
+
 fn dot(a: Point, b: Point) -> Int { a.x * b.x + a.y * b.y }
+
+// Whether the edge's nearest point is at most `distance` from this one.
+pub fn Edge.is_near(self, point: Point, distance: Int) -> Bool {
+  claim if result { comes_within(self, point, distance) }
+
+  // The nearest point is `along / parts` of the way along, so all lengths are scaled by `parts`.
+  (run, offset) = (way(@from, @to), way(@from, point))
+  parts = max(dot(run, run), 1)
+  along = dot(offset, run).clamp(0, parts)
+  (dx, dy) = (parts * offset.x - along * run.x, parts * offset.y - along * run.y)
+  reach = parts * distance
+
+  spec nearest = PointPair { parts, along, x: parts * point.x, y: parts * point.y }
+  prove nearest.lies_at(point) and nearest.dx(self) == dx and nearest.dy(self) == dy
+  prove nearest.is_near(self, distance) == (dx * dx + dy * dy <= reach * reach)
+  i128(dx) * dx + i128(dy) * dy <= i128(reach) * reach
+}
+
+pub fn Edge.is_shorter_than(self, length: Int) -> Bool {
+  run = way(@from, @to)
+  dot(run, run) < length * length
+}
 
 // Whether the two edges have any point in common.
 pub fn Edge.meets(self, other: Edge) -> Bool {

@@ -35,3 +35,12 @@ test "agrees with measured distances, for every edge on a small grid" {
     }
   }
 }
+
+test "a point's distance is exact, even from the longest edges" {
+  slanted = edge(-250_000, -187_500, 250_000, 187_500)
+  expect slanted.is_near(Point { x: 15, y: -20 }, 25)
+  expect not slanted.is_near(Point { x: 14, y: -21 }, 25)
+
+  diagonal = edge(-250_000, -250_000, 250_000, 250_000)
+  expect not diagonal.is_near(Point { x: 250_000, y: -250_000 }, 25)
+}

@@ -1,5 +1,5 @@
 // The floor of a church, and the rule for where a pew may stand on it.
-import ./geometry { Edge, Rect }
+import ./geometry { Rect }
 import ./shape { Shape }
 
 // People can sit with their feet at the edge of an aisle, but not in a pillar or a wheelchair.
@@ -53,17 +53,17 @@ spec fn Room.leaves_open(self, floor: Rect) -> Bool {
 // Rule 8 of NOTES.md. The numbers are the README's promise, so they don't follow the reader's.
 pub spec fn Room.has_sound_doorways(self) -> Bool {
   every feature in @features {
-    if feature.kind == :exit {
-      every line in feature.shape.edges { is_sound_doorway(line, @outline) }
-    }
+    if feature.kind == :exit { is_sound_doorway(feature.shape, @outline) }
   }
 }
 
-spec fn is_sound_doorway(line: Edge, outline: Shape) -> Bool {
-  (dx, dy) = (line.to.x - line.from.x, line.to.y - line.from.y)
-  dx * dx + dy * dy >= 200 * 200
-    and outline.comes_within(line.from, 25)
-    and outline.comes_within(line.to, 25)
+pub spec fn is_sound_doorway(doorway: Shape, outline: Shape) -> Bool {
+  every line in doorway.edges {
+    (dx, dy) = (line.to.x - line.from.x, line.to.y - line.from.y)
+    dx * dx + dy * dy >= 200 * 200
+      and outline.comes_within(line.from, 25)
+      and outline.comes_within(line.to, 25)
+  }
 }
 
 pub fn Room.has_space_for(self, pew: Rect) -> Bool {

@@ -83,6 +83,15 @@ pub fn Shape.surrounds(self, rect: Rect, clearance: Int) -> Bool {
   @edges_are_clear_of(rect, clearance) and @has_middle_of(rect)
 }
 
+// Whether the point is inside the shape, or at most `margin` outside it.
+pub fn Shape.is_near(self, point: Point, margin: Int) -> Bool {
+  claim if result { @comes_within(point, margin) }
+
+  proof same_fraction(@edges, Spot { x: point.x, y: point.y, parts: 1 }, 2)
+
+  @has_middle_of(Rect.around([point])) or @edges.any(edge => edge.is_near(point, @radius + margin))
+}
+
 // No part of the shape's border is inside the rectangle, or less than `clearance` from it.
 pub spec fn Shape.keeps_away(self, rect: Rect, clearance: Int) -> Bool {
   every edge in @edges { geometry.are_apart(edge, rect, @radius + clearance) }

@@ -18,6 +18,11 @@ test "a polygon has the same inside whichever way round it's drawn" {
   expect not shape.is_clear_of(square(35, 50, 20), 6)
 }
 
+test "a point in a recess is outside, by its distance from the nearest wall" {
+  (x, y) = (each(31, 35, 36, 54, 55), each(35, 36, 90))
+  expect polygon(horseshoe).is_near(Point { x, y }, 5) == (x <= 35 or x >= 55 or y <= 35)
+}
+
 test "a rectangle isn't inside just because its corners are" {
   expect not polygon(horseshoe).surrounds(square(20, 1, 50), 0)
 }

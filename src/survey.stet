@@ -3,10 +3,13 @@ part survey_rules
 
 import json { Json }
 import ./design { Allowance, Design, Dimension }
-import ./geometry { Point, Rect }
+import ./geometry { Edge, Point, Rect }
 import ./job { Job, Sections, Spacing }
 import ./room { Feature, Kind, Room }
 import ./shape { Shape }
+
+const min_doorway_width = 200
+const doorway_tolerance = 25  // how far outside the room a doorway's end may be
 
 pub data Invalid { message: Text }
 
@@ -77,6 +80,7 @@ fn invalid(path: Str, reason: Str) -> Invalid { Invalid { message: "{path}: {rea
 
 fn Survey.room(self) -> Room {
   claim if succeeds { @describes(result) }
+  claim if succeeds { result.has_sound_doorways() }
 
   outline = polygon(@outline, "outline")
   spaces = @wheelchair_spaces.map(space => Area.rectangle(space.rectangle.0, space.rectangle.1))
@@ -117,9 +121,12 @@ fn add_exits(edit room: Room, exits: [Exit], clearance: Size) {
       and are_exits_listed(exits, clearance, room.features, old room.features.size)
   }
 
+  claim if succeeds and (old room).has_sound_doorways() { room.has_sound_doorways() }
+
   for at, exit in exits {
-    shape = Shape([point(exit.line.0), point(exit.line.1)])
-    add(edit room, Feature { kind: :exit, shape, clearance }, "exits[{at}]")
+    path = "exits[{at}]"
+    shape = exit.shape(room.outline, path)
+    add(edit room, Feature { kind: :exit, shape, clearance }, path)
   }
 }
 
@@ -135,6 +142,28 @@ fn add(edit room: Room, take feature: Feature, path: Str) {
   }
 
   room.features.push(feature)
+}
+
+// The clearance is measured from this line, so pews could block a door that the line isn't at.
+fn Exit.shape(self, outline: Shape, path: Str) -> Shape {
+  claim if succeeds { room.is_sound_doorway(result, outline) }
+
+  (from, to) = (point(@line.0), point(@line.1))
+  for end in [from, to] {
+    if not outline.is_near(end, doorway_tolerance) {
+      fail invalid(
+        path,
+        "is outside the outline by more than {doorway_tolerance} mm, at [{end.x}, {end.y}]",
+      )
+    }
+  }
+
+  line = Edge { from, to }
+  if line.is_shorter_than(min_doorway_width) {
+    fail invalid(path, "is less than {min_doorway_width} mm wide")
+  }
+
+  Shape([from, to])
 }
 
 fn Area.shape(self, path: Str) -> Shape {

@@ -90,6 +90,24 @@ test "a feature that has no area or isn't in the room is refused" {
   expect verdict("[10000, 6500]", "[12401, 6500]") == "pillars[1]: is outside the outline"
 }
 
+const side_door = "[[12000, 9900], [12000, 10800]]"
+
+test "a doorway's width is a straight line between its ends" {
+  expect verdict(side_door, "[[1000, 8000], [1120, 8160]]") == "accepted"
+  expect verdict(side_door, "[[1000, 8000], [1141, 8141]]") == "exits[1]: is less than 200 mm wide"
+}
+
+test "a doorway's end may be 25 mm in a straight line from a corner or a slanted wall" {
+  expect verdict(side_door, "[[12000, 9900], [12015, 11020]]") == "accepted"
+  expect verdict(side_door, "[[12000, 9900], [12018, 11018]]")
+    == "exits[1]: is outside the outline by more than 25 mm, at [12018, 11018]"
+
+  // These are 24.6 mm and 25.04 mm out.
+  expect verdict(side_door, "[[10028, 1001], [10500, 2000]]") == "accepted"
+  expect verdict(side_door, "[[10028, 1000], [10500, 2000]]")
+    == "exits[1]: is outside the outline by more than 25 mm, at [10028, 1000]"
+}
+
 // The item that the refusal names, or none if the survey is accepted.
 fn refused_item(drawn: Sketch) -> Text? {
   _ = parse(drawn.text()) catch e { return e.message.cut(':').0 }
