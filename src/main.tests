@@ -194,6 +194,20 @@ test "a doorway may be 25 mm out, 200 mm wide or inside the room" with scenarios
     """)
 }
 
+test "a wheelchair space that overlaps an aisle is refused" with scenarios {
+  var drawn = nave
+  drawn.wheelchair_spaces = [
+    :rectangle((1700, 0), (2600, 1400)),
+    :rectangle((3799, 0), (4699, 1400)),
+  ]
+  check_refused(drawn, "wheelchair_spaces[1]")
+}
+
+test "a wheelchair space in an exit's clearance is refused" with scenarios {
+  drawn = Sketch { ..nave, wheelchair_spaces: [:rectangle((3800, 2600), (4700, 4000))] }
+  check_refused(drawn, "wheelchair_spaces[0]")
+}
+
 // Gives the command a random survey's text, and passes on what it prints. The command may only give
 // up if the model does.
 fn check_report(seed: u32, check: fn(Sketch, Printout)) {
