@@ -31,6 +31,12 @@ pub fn Floor.allows_doorway(self, doorway: Figure) -> Bool {
     and doorway.corners.all(end => distance_outside(end, @outline.corners) <= 25.0 + 1e-9)
 }
 
+// A wheelchair space is on open floor, and keeps rule 9 of NOTES.md.
+pub fn Floor.allows_wheelchair(self, space: Rect) -> Bool {
+  @is_open(space)
+    and @hazards.all(hazard => hazard.is_solid or keeps_away(space, hazard.figure, hazard.clearance))
+}
+
 fn distance_outside(point: Point, corners: [Point]) -> F64 {
   spot = Rect { left: point.x, right: point.x, front: point.y, back: point.y }
   if winds_around(corners, spot) { return 0.0 }

@@ -66,6 +66,21 @@ pub spec fn is_sound_doorway(doorway: Shape, outline: Shape) -> Bool {
   }
 }
 
+// Rule 9 of NOTES.md.
+pub spec fn Room.has_no_wheelchair_in_the_way(self) -> Bool {
+  every space in @features {
+    if space.kind == :wheelchair_space { @keeps_ways_out_open(space.shape.bounds) }
+  }
+}
+
+spec fn Room.keeps_ways_out_open(self, rect: Rect) -> Bool {
+  every way in @features {
+    if way.kind is :aisle | :exit {
+      way.shape.has_none_of(rect) and way.shape.keeps_away(rect, way.clearance)
+    }
+  }
+}
+
 pub fn Room.has_space_for(self, pew: Rect) -> Bool {
   claim if result { @allows(pew) }
 

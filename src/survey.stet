@@ -54,6 +54,7 @@ pub fn parse(source: [u8]) -> Job {
   }
 
   claim if succeeds { result.room.has_sound_doorways() }
+  claim if succeeds { result.room.has_no_wheelchair_in_the_way() }
 
   survey = json.decode_strict<Survey>(source) catch e {
     fail if e.path.is_empty() { Invalid { message: "{e}" } } else { invalid(e.path, "{e.reason}") }

@@ -148,6 +148,25 @@ test "a wheelchair space that couldn't be used is refused" {
     == "wheelchair_spaces[1]: overlaps a wall, a pillar, an obstacle or another wheelchair space"
 }
 
+test "a wheelchair space is refused just if it measures as being in the way" (seed: u32) {
+  var drawn = sketch.draw(seed), rng = random.new(seed)
+  drawn.wheelchair_spaces = []
+  floor = drawn.floor()
+  for hazard in floor.hazards {
+    for corner in hazard.figure.corners {
+      // The space is beside a feature's corner, within a millimetre of its clearance.
+      gap = hazard.figure.radius + hazard.clearance + rng.below(3) - 1
+      left = if rng.chance(0.5) { corner.x + gap } else { corner.x - gap - 900 }
+      front = corner.y - 700 * rng.below(3)
+      space = Rect { left, right: left + 900, front, back: front + 1400 }
+      drawn.wheelchair_spaces = [:rectangle((left, front), (space.right, space.back))]
+
+      expect refused_item(drawn)
+        == if floor.allows_wheelchair(space) { none } else { some("wheelchair_spaces[0]") }
+    }
+  }
+}
+
 test "measurements that contradict each other are refused" {
   expect verdict(`"min": 900`, `"min": 899`)
     == "row_spacing.min: must be at least 900, the pew's depth and its legroom"
