@@ -6,8 +6,6 @@
   wheelchair space blocks a path too. Even a pew that a screen seals off is counted.
 - **Must a wheelchair space or an exit have a way to an aisle?** Only the survey's aisles are kept
   clear, so pews can surround either one, with no warning. They could be named as pews are.
-- **May a wheelchair space be in an aisle, or in front of an exit?** It's accepted and counted. It
-  could be refused.
 - **If one pew needs a one-seat section, may the others use them too?** They may, wherever that's
   less work, so a small room can be made wholly of them. They could be kept to the fewest.
 - **Should seats be given up for fewer different parts?** They aren't. Parts only break a tie.
@@ -27,6 +25,7 @@
 7. The workshop list has exactly the parts for the pews on the plan.
 8. No plan is printed for a survey with a doorway that's under 200 mm wide, or has an end more than
    25 mm outside the room.
+9. No wheelchair space that's counted is in an aisle or an exit's clearance.
 
 ## Other rules
 - The estimator places the wheelchair spaces, and they're never moved or counted as seats.

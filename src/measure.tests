@@ -34,7 +34,9 @@ pub fn Floor.allows_doorway(self, doorway: Figure) -> Bool {
 // A wheelchair space is on open floor, and keeps rule 9 of NOTES.md.
 pub fn Floor.allows_wheelchair(self, space: Rect) -> Bool {
   @is_open(space)
-    and @hazards.all(hazard => hazard.is_solid or keeps_away(space, hazard.figure, hazard.clearance))
+    and @hazards.all(
+      hazard => hazard.is_solid or keeps_away(space, hazard.figure, hazard.clearance)
+    )
 }
 
 fn distance_outside(point: Point, corners: [Point]) -> F64 {

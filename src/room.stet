@@ -98,6 +98,13 @@ pub fn Room.is_open_floor(self, rect: Rect) -> Bool {
     )
 }
 
+// Whether the rectangle keeps its clearance from every feature of this kind.
+pub fn Room.is_clear_of(self, kind: Kind, rect: Rect) -> Bool {
+  @features.all(
+    feature => feature.kind != kind or feature.shape.is_clear_of(rect, feature.clearance)
+  )
+}
+
 pub fn Room.has_aisle_in(self, rect: Rect) -> Bool {
   @features.any(feature => feature.kind == :aisle and not feature.shape.is_clear_of(rect, 0))
 }

@@ -115,10 +115,14 @@ pub fn draw(seed: u32) -> Sketch {
     },
   }
 
-  for _ in 0..pen.rng.below(3) {
+  // Many places are in the way of something, so this has a few tries.
+  wanted = pen.rng.below(3)
+  for _ in 0..6 {
+    if sketch.wheelchair_spaces.size == wanted { break }
+
     (x, y) = pen.near(4000, 3000, 2500)
     (right, back) = (x + pen.length(700, 1000), y + pen.length(1000, 1500))
-    if sketch.floor().is_open(Rect { left: x, right, front: y, back }) {
+    if sketch.floor().allows_wheelchair(Rect { left: x, right, front: y, back }) {
       sketch.wheelchair_spaces.push(:rectangle((x, y), (right, back)))
     }
   }

@@ -82,6 +82,7 @@ fn invalid(path: Str, reason: Str) -> Invalid { Invalid { message: "{path}: {rea
 fn Survey.room(self) -> Room {
   claim if succeeds { @describes(result) }
   claim if succeeds { result.has_sound_doorways() }
+  claim if succeeds { result.has_no_wheelchair_in_the_way() }
 
   outline = polygon(@outline, "outline")
   spaces = @wheelchair_spaces.map(space => Area.rectangle(space.rectangle.0, space.rectangle.1))
@@ -107,6 +108,10 @@ fn add_areas(edit room: Room, kind: Kind, areas: [Area], clearance: Size) {
     room.features.size == (old room.features.size) + areas.size
       and (old room.features).is_prefix_of(room.features)
       and are_listed(areas, kind, clearance, room.features, old room.features.size)
+  }
+
+  claim if succeeds and kind == :wheelchair_space and (old room).has_no_wheelchair_in_the_way() {
+    room.has_no_wheelchair_in_the_way()
   }
 
   for at, area in areas {
@@ -138,11 +143,20 @@ fn add(edit room: Room, take feature: Feature, path: Str) {
     fail invalid(path, "is outside the outline")
   }
 
-  if feature.kind == :wheelchair_space and not room.is_open_floor(bounds) {
+  if feature.kind == :wheelchair_space { check_wheelchair_space(bounds, room, path) }
+
+  room.features.push(feature)
+}
+
+fn check_wheelchair_space(space: Rect, room: Room, path: Str) {
+  if not room.is_open_floor(space) {
     fail invalid(path, "overlaps a wall, a pillar, an obstacle or another wheelchair space")
   }
 
-  room.features.push(feature)
+  if not room.is_clear_of(:aisle, space) { fail invalid(path, "overlaps an aisle") }
+  if not room.is_clear_of(:exit, space) {
+    fail invalid(path, "is nearer to an exit than the exit clearance")
+  }
 }
 
 // The clearance is measured from this line, so pews could block a door that the line isn't at.

@@ -45,6 +45,15 @@ test "each clearance is read as it's given, up to the largest" (
   var survey = json.decode<Survey>(chapel)
   survey.clearances = Clearances { legroom, wall, pillar, obstacle, exit, wheelchair_space }
   survey.row_spacing = Spacing { min: 20_000, max: 20_000 }
+
+  // The room is made longer, so that no exit's clearance reaches a wheelchair space.
+  survey.outline[3] = (12_000, 40_000)
+  survey.outline[4] = (0, 40_000)
+  for edit doorway in survey.exits {
+    doorway.line.0.1 += 29_000
+    doorway.line.1.1 += 29_000
+  }
+
   if legroom + survey.pew.depth > 20_000 {
     expect parse(json.encode(survey)) fails Invalid { .. }
     return
@@ -146,6 +155,17 @@ test "a wheelchair space that couldn't be used is refused" {
   )
   expect verdict("[[6750, 8400], [7650, 9800]]", place)
     == "wheelchair_spaces[1]: overlaps a wall, a pillar, an obstacle or another wheelchair space"
+}
+
+test "a wheelchair space may touch an aisle, and stand exactly at an exit's clearance" {
+  space = "[[6750, 8400], [7650, 9800]]"
+  expect verdict(space, "[[6750, 8400], [7650, 9801]]") == "wheelchair_spaces[1]: overlaps an aisle"
+  expect verdict(space, "[[5500, 5000], [6400, 6400]]") == "wheelchair_spaces[1]: overlaps an aisle"
+
+  // The corner is 720 mm across and 960 mm along from the side door, which makes 1200.
+  expect verdict(space, "[[10380, 7540], [11280, 8940]]") == "accepted"
+  expect verdict(space, "[[10380, 7540], [11281, 8940]]")
+    == "wheelchair_spaces[1]: is nearer to an exit than the exit clearance"
 }
 
 test "a wheelchair space is refused just if it measures as being in the way" (seed: u32) {
