@@ -208,6 +208,103 @@ test "a wheelchair space in an exit's clearance is refused" with scenarios {
   check_refused(drawn, "wheelchair_spaces[0]")
 }
 
+test "one pew of a single seat takes just one one-seat section" with scenarios {
+  var drawn = Sketch { ..nave, pillars: [:rectangle((4500, 0), (6000, 900))] }
+  drawn.pew.min_seats = 1
+  drawn.sections.setup_cost = 20
+  check_prints(drawn, """
+    FLOOR PLAN
+    The front is at the top. A character is about 176 mm wide and 450 mm deep.
+
+    ###################################
+    #[=======|====].......[=] OOOOOOOO#
+    #              .......    OOOOOOOO#
+    #[=======|====].......[====|=====]#
+    #              .......            #
+    #[=======|====].......[====|=====]#
+    #              .......            #
+    # [=======]    .......    [====]  #
+    #              .......            #
+    ###############EEEEEEE#############
+
+    [==|==] pew, with a joint   . aisle   W wheelchair space   E exit
+    O pillar   X obstacle   # wall
+
+    SEAT COUNT
+    29 seats in 8 pews, and 0 wheelchair spaces
+    4 rows at a spacing of 900 mm
+
+    WORKSHOP LIST
+    Make  Part
+       4  3-seat section, 1500 mm long
+       8  2-seat section, 1000 mm long
+       1  1-seat section, 500 mm long
+       5  support
+       8  left end
+       8  right end
+
+    PEWS
+    x and y are the front left corner. Supports are measured from inside the left end.
+    Pew     x     y  Length  Seats  Sections     Supports at
+    1.1     0   400    2600      5  1500 + 1000  1500
+    1.2  3800   400     600      1  500          -
+    2.1     0  1300    2600      5  1500 + 1000  1500
+    2.2  3800  1300    2100      4  1000 + 1000  1000
+    3.1     0  2200    2600      5  1500 + 1000  1500
+    3.2  3800  2200    2100      4  1000 + 1000  1000
+    4.1   293  3100    1600      3  1500         -
+    4.2  4507  3100    1100      2  1000         -
+
+    """)
+}
+
+test "if only two seats fit the door, each odd pew ends in one one-seat section" with scenarios {
+  drawn = Sketch { ..nave, sections: sketch.Sections { max_length: 1400, setup_cost: 500 } }
+  check_prints(drawn, """
+    FLOOR PLAN
+    The front is at the top. A character is about 176 mm wide and 450 mm deep.
+
+    ###################################
+    #[====|=====|=].......[====|=====]#
+    #              .......            #
+    #[====|=====|=].......[====|=====]#
+    #              .......            #
+    #[====|=====|=].......[====|=====]#
+    #              .......            #
+    # [=====|=]    .......    [====]  #
+    #              .......            #
+    ###############EEEEEEE#############
+
+    [==|==] pew, with a joint   . aisle   W wheelchair space   E exit
+    O pillar   X obstacle   # wall
+
+    SEAT COUNT
+    32 seats in 8 pews, and 0 wheelchair spaces
+    4 rows at a spacing of 900 mm
+
+    WORKSHOP LIST
+    Make  Part
+      14  2-seat section, 1000 mm long
+       4  1-seat section, 500 mm long
+      10  support
+       8  left end
+       8  right end
+
+    PEWS
+    x and y are the front left corner. Supports are measured from inside the left end.
+    Pew     x     y  Length  Seats  Sections           Supports at
+    1.1     0   400    2600      5  1000 + 1000 + 500  1000, 2000
+    1.2  3800   400    2100      4  1000 + 1000        1000
+    2.1     0  1300    2600      5  1000 + 1000 + 500  1000, 2000
+    2.2  3800  1300    2100      4  1000 + 1000        1000
+    3.1     0  2200    2600      5  1000 + 1000 + 500  1000, 2000
+    3.2  3800  2200    2100      4  1000 + 1000        1000
+    4.1   293  3100    1600      3  1000 + 500         1000
+    4.2  4507  3100    1100      2  1000               -
+
+    """)
+}
+
 // Gives the command a random survey's text, and passes on what it prints. The command may only give
 // up if the model does.
 fn check_report(seed: u32, check: fn(Sketch, Printout)) {
