@@ -1,4 +1,4 @@
-import ./model { fewest_sections }
+import ./model
 
 fn choice_for(pews: [Int], largest: Int, setup_cost: Int) -> Choice {
   var demand = Demand {}
@@ -15,6 +15,12 @@ test "another size is used only if it saves more sections than its setup costs" 
 test "one-seat sections are used only if nothing else will do" {
   expect choice_for([7], 4, 100).catalogue.sizes == [4, 3]
   expect choice_for([7], 2, 0).catalogue.sizes == [2, 1]
+}
+
+test "a pew takes more sections to avoid a one-seat section" {
+  catalogue = choice_for([1, 2, 5, 5, 5, 6], 5, 0).catalogue
+  expect catalogue.sizes == [5, 2, 1]
+  expect catalogue.divide(6) == [2, 2, 2]
 }
 
 test "there are at most three sizes, even if setup is free" {
@@ -36,28 +42,34 @@ type PewSeats = Int where 1 <= it <= 24
 type Largest = Int where 1 <= it <= 8
 type Setup = Int where 0 <= it <= 12
 
-test "no other three sizes cost less" (
+test "no other three sizes need fewer one-seat sections, or else cost less" (
   first: PewSeats,
   others: List<PewSeats>,
   largest: Largest,
   setup: Setup,
 ) {
   pews = others.map(seats => Int(seats)) + [first]
-  var options = List<(Bool, Int)>()  // whether it has one-seat sections, and its cost
-  for a in 1..=largest {
-    for b in 1..=a {
-      for c in 1..=b {
-        counts = pews.filter_map(seats => fewest_sections(seats, a, b, c))
-        if counts.size < pews.size { continue }
-        options.push((c == 1, counts.sum() + setup * Set.of([a, b, c]).size))
-      }
-    }
-  }
-
   choice = choice_for(pews, largest, setup)
   sections = pews.flat_map(seats => choice.catalogue.divide(seats))
-  expect options.min() == (sections.has(1), choice.rank.cost)
+  expect model.least_effort_for(pews, largest, setup)
+    == (
+      sections.count(size => size == 1),
+      choice.rank.cost,
+      choice.rank.size_count,
+      choice.rank.spread,
+    )
   expect choice.rank.cost == sections.size + setup * Set.of(sections).size
   expect sections.all(size => 1 <= size <= largest)
   expect pews.all(seats => choice.catalogue.divide(seats).sum() == seats)
+}
+
+test "a one-seat section comes after every longer one" (
+  first: PewSeats,
+  others: List<PewSeats>,
+  largest: Largest,
+  setup: Setup,
+) {
+  pews = others.map(seats => Int(seats)) + [first]
+  sections = choice_for(pews, largest, setup).catalogue.divide(first)
+  expect sections.map(size => size == 1).is_sorted()
 }

@@ -51,6 +51,20 @@ test "a layout doesn't win by needing one-seat sections" {
   expect layout_of(job).catalogue.sizes == [3, 2]
 }
 
+test "of two layouts that need one-seat sections, the one with fewer wins, whatever it costs" {
+  // At the front the rows have 1, 1 and 4 seats, and a little further back they have 1, 2 and 3.
+  obstacles = [
+    block(:obstacle, 600, 0, 2100, 1000),
+    block(:obstacle, 1100, 0, 2100, 1400),
+    block(:obstacle, 1600, 2750, 2100, 2800),
+  ]
+
+  var job = plain_job(hall(2100, 2800, obstacles))
+  job.design.min_seats = 1
+  job.sections.setup_cost = each(0, 10, 1_000_000)
+  expect layout_of(job).pews.map(pew => pew.seats) == [1, 2, 3]
+}
+
 test "allowing one-seat pews brings in one-seat sections only to gain a seat" {
   // The room narrows at these places, so that its two rows often trade seats as they move back.
   obstacles = [0, 400, 1800].map(y => block(:obstacle, 100 + 500 * each(1..=3), y, 2600, y + 50))

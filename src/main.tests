@@ -409,11 +409,12 @@ test "the printed layout is the one that a plain search finds best" (seed: u32) 
   set_time_limit(120s)
   check_report(seed, (drawn, printed) => {
     sizes = printed.sections.map(section => section.seats).sorted()
+    singles = printed.sections.filter(section => section.seats == 1).sum(section => section.count)
     work = printed.sections.sum(section => section.count + drawn.sections.setup_cost)
     expect model.best(drawn) == model.Layout {
       spacing: printed.spacing,
       pews: printed.pews.map(pew => model.Pew { x: pew.x, y: pew.y, seats: pew.seats }),
-      effort: (sizes.has(1), work, sizes.size, sizes[sizes.size - 1] - sizes[0]),
+      effort: (singles, work, sizes.size, sizes[sizes.size - 1] - sizes[0]),
     }
   })
 }

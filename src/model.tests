@@ -5,9 +5,9 @@ import ./sketch { Sketch }
 
 pub data Pew { x: Int, y: Int, seats: Int }
 
-// Whether there are one-seat sections, which come last whatever they save. Then the work of making
+// The number of one-seat sections, which counts first whatever they save. Then the work of making
 // the sections, the number of sizes, and how far apart they are in seats.
-pub type Effort = (Bool, Int, Int, Int)
+pub type Effort = (Int, Int, Int, Int)
 
 pub data Layout { spacing: Int, pews: List<Pew>, effort: Effort }
 
@@ -98,15 +98,21 @@ pub fn has_way_in(pew: Rect, drawn: Sketch) -> Bool {
 }
 
 fn least_effort(pews: [Pew], drawn: Sketch) -> Effort {
+  largest = drawn.sections.max_length / drawn.pew.seat_width
+  least_effort_for(pews.map(pew => pew.seats), largest, drawn.sections.setup_cost)
+}
+
+pub fn least_effort_for(pews: [Int], largest: Int, setup_cost: Int) -> Effort {
   var options = List<Effort>()
-  for a in 1..=drawn.sections.max_length / drawn.pew.seat_width {
+  for a in 1..=largest {
     for b in 1..=a {
       for c in 1..=b {
-        counts = pews.filter_map(pew => fewest_sections(pew.seats, a, b, c))
+        counts = pews.filter_map(seats => fewest_sections(seats, a, b, c))
         if counts.size < pews.size { continue }
 
+        (singles, sections) = (counts.sum(count => count.0), counts.sum(count => count.1))
         sizes = Set.of([a, b, c]).size
-        options.push((c == 1, counts.sum() + sizes * drawn.sections.setup_cost, sizes, a - c))
+        options.push((singles, sections + sizes * setup_cost, sizes, a - c))
       }
     }
   }
@@ -114,13 +120,17 @@ fn least_effort(pews: [Pew], drawn: Sketch) -> Effort {
   options.min() else panic("one-seat sections make any pew")
 }
 
-// Tries every number of sections of each size.
-pub fn fewest_sections(seats: Int, a: Int, b: Int, c: Int) -> Int? {
-  var counts = List<Int>()
+// Tries every number of sections of each size, for the fewest of one seat, and then in all.
+fn fewest_sections(seats: Int, a: Int, b: Int, c: Int) -> (Int, Int)? {
+  var counts = List<(Int, Int)>()
   for of_a in 0..=seats / a {
     for of_b in 0..=(seats - of_a * a) / b {
       rest = seats - of_a * a - of_b * b
-      if rest % c == 0 { counts.push(of_a + of_b + rest / c) }
+      if rest % c != 0 { continue }
+
+      batches = [(a, of_a), (b, of_b), (c, rest / c)]
+      singles = batches.sum(((size, count)) => if size == 1 { count } else { 0 })
+      counts.push((singles, of_a + of_b + rest / c))
     }
   }
 

@@ -27,6 +27,10 @@ pub fn make(job: Job) -> Plan? {
 
   claim if result is some(plan) { has_at_most_three_sizes(plan.pews) }
 
+  claim if result is some(plan) {
+    every pew in plan.pews { has_fewest_singles(pew, job) }
+  }
+
   // So there's a plan whenever any spacing and offset has a seat.
   claim layout.no_grid_has_more(
     if result is some(plan) { plan.pews.sum(pew => pew.seats) } else { 0 },
@@ -58,6 +62,18 @@ pub spec fn can_be_built(pew: Pew, job: Job) -> Bool {
     and supports.holds_every_joint(pew.supports, pew.sections)
     and supports.limits_spans(pew.supports, bench, job.design.max_span)
     and pew.supports == supports.assembled(pew.sections, job.design.max_span)
+}
+
+// No sections that fit the delivery limit can make this pew with fewer of one seat.
+pub spec fn has_fewest_singles(pew: Pew, job: Job) -> Bool {
+  every sizes: [Int] {
+    fits = every size in sizes { 0 < size * job.design.seat_width <= job.sections.max_length }
+    if fits and sizes.sum() == pew.seats { sizes.count(size => size == 1) >= singles_in(pew, job) }
+  }
+}
+
+spec fn singles_in(pew: Pew, job: Job) -> Int {
+  pew.sections.count(length => length == job.design.seat_width)
 }
 
 pub spec fn has_at_most_three_sizes(pews: [Pew]) -> Bool {
