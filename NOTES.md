@@ -6,8 +6,6 @@
   wheelchair space blocks a path too. Even a pew that a screen seals off is counted.
 - **Must a wheelchair space or an exit have a way to an aisle?** Only the survey's aisles are kept
   clear, so pews can surround either one, with no warning. They could be named as pews are.
-- **If one pew needs a one-seat section, may the others use them too?** They may, wherever that's
-  less work, so a small room can be made wholly of them. They could be kept to the fewest.
 - **Should seats be given up for fewer different parts?** They aren't. Parts only break a tie.
 - **Does the delivery limit include a pew's ends?** No: ends and supports are fitted on site.
 - **May a joint fall within a seat?** No: a section is a whole number of seats long.
@@ -26,18 +24,18 @@
 8. No plan is printed for a survey with a doorway that's under 200 mm wide, or has an end more than
    25 mm outside the room.
 9. No wheelchair space that's counted is in an aisle or an exit's clearance.
+10. No plan with as many seats, on the spacings and offsets tried, needs fewer one-seat sections.
 
 ## Other rules
 - The estimator places the wheelchair spaces, and they're never moved or counted as seats.
 - A clearance is a straight-line distance in every direction, and a pew may stand exactly at it. An
   aisle has none, so draw it as wide as it has to be.
 - Legroom may lie in an aisle or a clearance, but not in an obstacle or a wheelchair space.
-- If seats and work tie, fewer sizes win, then sizes that are more alike, then wider spacing, and
-  then the smaller offset.
+- If seats, one-seat sections and work tie, fewer sizes win, then sizes that are more alike, then
+  wider spacing, and then the smaller offset.
 - Offsets begin where a row first has its legroom and clearance from the very front of the outline.
 - A pew with an aisle at just one end stands against it. Any other stands as near the middle of the
   room as it can.
-- One-seat sections are used only if larger sizes can't make any layout with the most seats.
 - A section has the fewest supports that `max_span` allows, evenly spaced.
 - A circle's odd diameter is rounded up.
 - A survey is refused if it has an unknown field, a polygon that crosses itself, a feature whose

@@ -82,8 +82,10 @@ or `{"polygon": [point, point, point, …]}`.
 
 Draw an aisle to every exit and wheelchair space. Nothing else keeps a way to them clear.
 
-The layout with the most seats wins. Of those, the one that's least work to make wins, counting one
-for each section and `setup_cost` for each different size. One-seat sections are a last resort.
+The layout with the most seats wins. Next comes the fewest one-seat sections in the whole plan,
+whatever `setup_cost` is. Then the one that's least work to make wins, counting one for each section
+and `setup_cost` for each different size. One seat counts among the three sizes, and in a longer pew
+a one-seat section comes last.
 
 ## What's proved, checked and tested
 

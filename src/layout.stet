@@ -1,4 +1,5 @@
-// Tries row spacings and offsets, and keeps the layout with the most seats and the simplest parts.
+// Tries row spacings and offsets, and keeps the layout with the most seats, then the fewest
+// singles (one-seat sections), and then the simplest parts.
 part proofs/layout
 
 import ./catalogue { Catalogue, Choice, Demand }
@@ -84,7 +85,8 @@ fn first_front(job: Job) -> Int {
 
 fn last_front(job: Job) -> Int { job.room.outline.bounds.back - job.design.depth }
 
-// The grids that tie for the most seats, widest spacing first, and then smallest offset.
+// The grids that tie for the most seats and then the fewest singles, widest spacing first, and then
+// smallest offset.
 fn fullest_grids(job: Job, edit cache: RowCache) -> List<Grid> {
   proved require cache.is_true_of(job)
   claim if result.is_empty() { no_grid_has_more(0, job) }
@@ -94,7 +96,7 @@ fn fullest_grids(job: Job, edit cache: RowCache) -> List<Grid> {
       and no_grid_has_more(seats_on(grid, job), job)
   }
 
-  var grids = List<Grid>(), most_seats = 1
+  var grids = List<Grid>(), most_seats = 1, fewest_singles = 0
   for spacing in job.spacing.min..=job.spacing.max by job.spacing.step {
     invariant cache.is_true_of(job) and are_fullest(grids, most_seats, spacing, 0, job)
 
@@ -104,12 +106,16 @@ fn fullest_grids(job: Job, edit cache: RowCache) -> List<Grid> {
       grid = Grid { first: first_front(job) + offset, spacing }
       seats = cache.count_seats(job, grid)
       proof next_steps_skip_nothing(spacing, offset, job)
-      if seats > most_seats {
+      if seats < most_seats { continue }
+
+      singles = cache.count_singles(job, grid)
+      if grids.is_empty() or seats > most_seats or singles < fewest_singles {
         most_seats = seats
+        fewest_singles = singles
         grids.clear()
       }
 
-      if seats == most_seats { grids.push(grid) }
+      if singles == fewest_singles { grids.push(grid) }
     }
   }
 
@@ -139,7 +145,7 @@ fn simplest(grids: [Grid], job: Job, cache: RowCache) -> (Grid, Choice)? {
 
 // Many grids have a row at the same place, so each place is trimmed only once.
 type RowCache { rows: List<RowSummary?> }
-type RowSummary { seats: Int, pew_sizes: List<Int> }
+type RowSummary { seats: Int, singles: Int, pew_sizes: List<Int> }
 
 fn RowCache.new(job: Job) -> RowCache {
   RowCache { rows: List.filled(job.room.outline.bounds.depth(), none) }
@@ -166,16 +172,29 @@ fn RowCache.seats_in_row(edit self, job: Job, front: Int) -> Int {
 
   pews = rows.fill(job.room, job.design, front)
   seats = pews.sum(pew => pew.seats)
-  @rows[at] = RowSummary { seats, pew_sizes: pews.map(pew => pew.seats) }
+  singles = pews.sum(pew => catalogue.singles_needed(pew.seats, job.max_section_seats()))
+  @rows[at] = RowSummary { seats, singles, pew_sizes: pews.map(pew => pew.seats) }
   seats
+}
+
+fn RowCache.count_singles(self, job: Job, grid: Grid) -> Int {
+  var singles = 0
+  for front in grid.first..=last_front(job) by grid.spacing {
+    singles += @counted_row(job, front).singles
+  }
+
+  singles
 }
 
 fn RowCache.demand(self, job: Job, grid: Grid) -> Demand {
   var demand = Demand {}
   for front in grid.first..=last_front(job) by grid.spacing {
-    row = @rows[front - job.room.outline.bounds.front] else panic("this grid's seats were counted")
-    demand.add(row.pew_sizes)
+    demand.add(@counted_row(job, front).pew_sizes)
   }
 
   demand
+}
+
+fn RowCache.counted_row(self, job: Job, front: Int) -> read RowSummary {
+  @rows[front - job.room.outline.bounds.front] else panic("this row's seats were counted")
 }

@@ -67,9 +67,13 @@ pub spec fn can_be_built(pew: Pew, job: Job) -> Bool {
 // No sections that fit the delivery limit can make this pew with fewer of one seat.
 pub spec fn has_fewest_singles(pew: Pew, job: Job) -> Bool {
   every sizes: [Int] {
-    fits = every size in sizes { 0 < size * job.design.seat_width <= job.sections.max_length }
-    if fits and sizes.sum() == pew.seats { sizes.count(size => size == 1) >= singles_in(pew, job) }
+    if is_division(sizes, pew.seats, job) { sizes.count(size => size == 1) >= singles_in(pew, job) }
   }
+}
+
+spec fn is_division(sizes: [Int], seats: Int, job: Job) -> Bool {
+  sizes.sum() == seats
+    and every size in sizes { 0 < size * job.design.seat_width <= job.sections.max_length }
 }
 
 spec fn singles_in(pew: Pew, job: Job) -> Int {
@@ -114,6 +118,7 @@ fn build(pew: rows.Pew, catalogue: Catalogue, job: Job) -> Pew {
   proved require pew.is_made_to(job.design), catalogue.is_within(job.max_section_seats())
   claim can_be_built(result, job)
   claim lengths_in(catalogue, job.design.seat_width).can_make(result)
+  claim has_fewest_singles(result, job)
 
   sections = catalogue.divide(pew.seats).map(seats => seats * job.design.seat_width)
   Pew {
