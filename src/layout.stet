@@ -29,6 +29,11 @@ pub fn best(job: Job) -> Layout? {
 
   claim no_grid_has_more(if result is some(layout) { seats_on(layout.grid, job) } else { 0 }, job)
 
+  claim if result is some(layout) {
+    singles_for(layout.pews, job) == singles_on(layout.grid, job)
+      and no_grid_needs_fewer(singles_on(layout.grid, job), seats_on(layout.grid, job), job)
+  }
+
   var cache = RowCache(job)
   grids = fullest_grids(job, edit cache)
   (grid, choice) = try simplest(grids, job, cache)
@@ -36,6 +41,8 @@ pub fn best(job: Job) -> Layout? {
   var pews = List<Pew>()
   for front in grid.first..=last_front(job) by grid.spacing {
     invariant seats_in(pews) + seats_from(front, grid.spacing, job) == seats_on(grid, job)
+    invariant singles_for(pews, job) + singles_from(front, grid.spacing, job)
+      == singles_on(grid, job)
 
     pews += rows.fill(job.room, job.design, front)
   }
@@ -46,6 +53,14 @@ pub fn best(job: Job) -> Layout? {
 pub spec fn no_grid_has_more(seats: Int, job: Job) -> Bool {
   every grid: Grid {
     if is_on_the_steps(grid, job) { seats_on(grid, job) <= seats }
+  }
+}
+
+pub spec fn no_grid_needs_fewer(singles: Int, seats: Int, job: Job) -> Bool {
+  every grid: Grid {
+    if is_on_the_steps(grid, job) and seats_on(grid, job) == seats {
+      singles_on(grid, job) >= singles
+    }
   }
 }
 
@@ -79,6 +94,22 @@ fn pews_in_row(front: Int, job: Job) -> List<Pew>? { rows.fill(job.room, job.des
 
 spec fn seats_in(pews: [Pew]) -> Int { pews.sum(pew => pew.seats) }
 
+spec fn singles_on(grid: Grid, job: Job) -> Int { singles_from(grid.first, grid.spacing, job) }
+
+// The singles that are needed by the pews that `seats_from` counts.
+spec fn singles_from(front: Int, spacing: Int, job: Job) -> Int {
+  decreases job.room.outline.bounds.back - front
+
+  bounds = job.room.outline.bounds
+  if spacing <= 0 or front < bounds.front or front + job.design.depth > bounds.back { return 0 }
+  singles_for(pews_in_row(front, job) else [], job) + singles_from(front + spacing, spacing, job)
+}
+
+// The search calls `singles_needed` too, but its own claim is that no division has fewer.
+pub spec fn singles_for(pews: [Pew], job: Job) -> Int {
+  pews.sum(pew => catalogue.singles_needed(pew.seats, job.max_section_seats()))
+}
+
 fn first_front(job: Job) -> Int {
   job.room.outline.bounds.front + max(job.room.legroom, job.room.wall_clearance)
 }
@@ -94,14 +125,17 @@ fn fullest_grids(job: Job, edit cache: RowCache) -> List<Grid> {
     is_on_the_steps(grid, job)
       and seats_on(grid, job) > 0
       and no_grid_has_more(seats_on(grid, job), job)
+      and no_grid_needs_fewer(singles_on(grid, job), seats_on(grid, job), job)
   }
 
   var grids = List<Grid>(), most_seats = 1, fewest_singles = 0
   for spacing in job.spacing.min..=job.spacing.max by job.spacing.step {
     invariant cache.is_true_of(job) and are_fullest(grids, most_seats, spacing, 0, job)
+    invariant need_fewest(grids, fewest_singles, most_seats, spacing, 0, job)
 
     for offset in 0..spacing by job.spacing.step {
       invariant cache.is_true_of(job) and are_fullest(grids, most_seats, spacing, offset, job)
+      invariant need_fewest(grids, fewest_singles, most_seats, spacing, offset, job)
 
       grid = Grid { first: first_front(job) + offset, spacing }
       seats = cache.count_seats(job, grid)
@@ -178,8 +212,13 @@ fn RowCache.seats_in_row(edit self, job: Job, front: Int) -> Int {
 }
 
 fn RowCache.count_singles(self, job: Job, grid: Grid) -> Int {
+  proved require @is_true_of(job), grid.spacing > 0, grid.first >= job.room.outline.bounds.front
+  claim result == singles_on(grid, job)
+
   var singles = 0
   for front in grid.first..=last_front(job) by grid.spacing {
+    invariant singles + singles_from(front, grid.spacing, job) == singles_on(grid, job)
+
     singles += @counted_row(job, front).singles
   }
 

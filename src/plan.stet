@@ -1,6 +1,6 @@
 // The finished plan: where each pew stands, and what it's made of. The search only proposes the
 // places, and they're checked here against the room.
-import ./catalogue { Catalogue }
+import ./catalogue { Catalogue, singles_needed }
 import ./geometry { Rect }
 import ./job { Job }
 import ./layout { Grid }
@@ -36,6 +36,14 @@ pub fn make(job: Job) -> Plan? {
     if result is some(plan) { plan.pews.sum(pew => pew.seats) } else { 0 },
     job,
   )
+
+  claim if result is some(plan) {
+    layout.no_grid_needs_fewer(
+      plan.pews.sum(pew => singles_in(pew, job)),
+      plan.pews.sum(pew => pew.seats),
+      job,
+    )
+  }
 
   // These two hold because of the check below.
   claim if result is some(plan) {
@@ -119,6 +127,7 @@ fn build(pew: rows.Pew, catalogue: Catalogue, job: Job) -> Pew {
   claim can_be_built(result, job)
   claim lengths_in(catalogue, job.design.seat_width).can_make(result)
   claim has_fewest_singles(result, job)
+  claim singles_in(result, job) == singles_needed(pew.seats, job.max_section_seats())
 
   sections = catalogue.divide(pew.seats).map(seats => seats * job.design.seat_width)
   Pew {

@@ -5,20 +5,40 @@ spec fn are_fullest(grids: [Grid], seats: Int, spacing: Int, offset: Int, job: J
   (if grids.is_empty() { seats == 1 } else { seats > 0 })
     and every grid in grids { is_on_the_steps(grid, job) and seats_on(grid, job) == seats }
     and every grid: Grid {
-      was_tried =
-        grid.spacing < spacing or (grid.spacing == spacing and offset_of(grid, job) < offset)
-      if was_tried and is_on_the_steps(grid, job) {
+      if was_tried(grid, spacing, offset, job) {
         seats_on(grid, job) <= if grids.is_empty() { 0 } else { seats }
       }
     }
 }
 
-// Each row that has been trimmed has the seats that trimming it again would give.
+// These grids need `singles` singles, and none that was tried with `seats` seats needs fewer.
+spec fn need_fewest(
+  grids: [Grid],
+  singles: Int,
+  seats: Int,
+  spacing: Int,
+  offset: Int,
+  job: Job,
+) -> Bool {
+  every grid in grids { singles_on(grid, job) == singles } and every grid: Grid {
+    if was_tried(grid, spacing, offset, job) and seats_on(grid, job) == seats {
+      singles_on(grid, job) >= singles
+    }
+  }
+}
+
+spec fn was_tried(grid: Grid, spacing: Int, offset: Int, job: Job) -> Bool {
+  is_on_the_steps(grid, job)
+    and (grid.spacing < spacing or (grid.spacing == spacing and offset_of(grid, job) < offset))
+}
+
+// Each row that has been trimmed has the seats and singles that trimming it again would give.
 spec fn RowCache.is_true_of(self, job: Job) -> Bool {
   bounds = job.room.outline.bounds
   @rows.size == bounds.back - bounds.front and every at, slot in @rows {
     if slot is some(row) {
-      row.seats == seats_in(pews_in_row(bounds.front + at, job) else [])
+      pews = pews_in_row(bounds.front + at, job) else []
+      row.seats == seats_in(pews) and row.singles == singles_for(pews, job)
     }
   }
 }
