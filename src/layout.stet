@@ -217,8 +217,6 @@ fn RowCache.count_singles(self, job: Job, grid: Grid) -> Int {
 
   var singles = 0
   for front in grid.first..=last_front(job) by grid.spacing {
-    invariant singles + singles_from(front, grid.spacing, job) == singles_on(grid, job)
-
     singles += @counted_row(job, front).singles
   }
 

@@ -161,7 +161,9 @@ fn check_wheelchair_space(space: Rect, room: Room, path: Str) {
 
 // The clearance is measured from this line, so pews could block a door that the line isn't at.
 fn Exit.shape(self, outline: Shape, path: Str) -> Shape {
-  claim if succeeds { is_doorway(result, self) and room.is_sound_doorway(result, outline) }
+  claim if succeeds {
+    is_doorway(result, self) and room.is_sound_doorway(result, outline)
+  }
 
   (from, to) = (point(@line.0), point(@line.1))
   for end in [from, to] {

@@ -144,6 +144,8 @@ proof fn step_across(edge: Edge, rect: Rect, distance: Int, a: Spot, b: Spot) {
     parts = a.parts * rise
     x = (parts - along) * edge.from.x + along * edge.to.x
     y = (parts - along) * edge.from.y + along * edge.to.y
+
+    // With that denominator, both spots are still inside the rectangle.
     prove y == rise * a.y
     stays_inside(a, rect, rise)
     stays_inside(b, rect, rise)
@@ -201,6 +203,8 @@ proof fn step_along(edge: Edge, rect: Rect, distance: Int, a: Spot, b: Spot) {
     parts = a.parts * run
     x = (parts - along) * edge.from.x + along * edge.to.x
     y = (parts - along) * edge.from.y + along * edge.to.y
+
+    // That point is in line with the spots, which are both still inside the rectangle.
     prove x == run * a.x
     stays_inside(a, rect, run)
     stays_inside(b, rect, run)
