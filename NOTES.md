@@ -1,17 +1,7 @@
 # Notes
 
 ## Open questions about the spec
-- **Should a pew count if it has no straight path to an aisle?** The spec doesn't rule it out, and
-  people can often step around a pillar. So it's counted, and named in a warning with its seats. A
-  wheelchair space blocks a path too. Even a pew that a screen seals off is counted.
-- **Must a wheelchair space or an exit have a way to an aisle?** Only the survey's aisles are kept
-  clear, so pews can surround either one, with no warning. They could be named as pews are.
-- **Should seats be given up for fewer different parts?** They aren't. Parts only break a tie.
-- **Does the delivery limit include a pew's ends?** No: ends and supports are fitted on site.
-- **May a joint fall within a seat?** No: a section is a whole number of seats long.
-- **Must all rows line up?** They do. The room has one spacing and offset, across any aisle, and all
-  rows are straight and face one way. A transept needs a survey of its own. An offset for each side
-  of a cross aisle would sometimes gain a row.
+None.
 
 ## Rules that must always hold
 1. No pew stands outside the room, or in an aisle, an exit or a required clearance.
@@ -28,6 +18,12 @@
 
 ## Other rules
 - The estimator places the wheelchair spaces, and they're never moved or counted as seats.
+- A pew with no straight path to an aisle is counted, even if a screen seals it off. A warning names
+  it, with its seats. A wheelchair space blocks a path too.
+- All rows are straight, face one way, and share one spacing and offset, across any aisle. A
+  transept needs a survey of its own.
+- Ends and supports are fitted on site, so they're outside the delivery limit.
+- Only a doorway's ends are measured against the outline. The line between them may leave the room.
 - A clearance is a straight-line distance in every direction, and a pew may stand exactly at it. An
   aisle has none, so draw it as wide as it has to be.
 - Legroom may lie in an aisle or a clearance, but not in an obstacle or a wheelchair space.

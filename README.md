@@ -75,7 +75,7 @@ A point is `[x, y]`, with x to the right and y toward the back. Rows run along x
 | `clearances` | The `legroom` in front of a pew, and its least distance from a `wall`, `pillar`, `obstacle`, `exit` and `wheelchair_space`. All six are needed |
 | `pew` | `seat_width`, `depth`, each end's `end_width`, the `max_span` between supports, and the `min_seats` in a pew (default 2) |
 | `row_spacing` | The `min` and `max` from one row's front to the next, and the `step` between the spacings and offsets to try (default 10) |
-| `sections` | The delivery limit, `max_length`, and a `setup_cost` (default 10): another size is used only if it's needed, or saves more than that many sections |
+| `sections` | The delivery limit, `max_length`, and a `setup_cost` (default 10): another size is used only if it's needed, avoids a one-seat section, or saves more than that many sections |
 
 An area is `{"rectangle": [corner, opposite corner]}`, `{"circle": {"at": point, "diameter": 600}}`
 or `{"polygon": [point, point, point, …]}`.
@@ -92,6 +92,8 @@ a one-seat section comes last.
 **Proved,** for every survey that's accepted and every plan that's made:
 - The room has the survey's own outline, features, clearances and legroom, and the pew, spacing and
   section numbers are kept as given. No circle is made smaller. This begins at the decoded JSON.
+- Every doorway is at least 200 mm wide, and each end is in the room or within 25 mm of its outline.
+- No wheelchair space is in an aisle or an exit's clearance.
 - A pew's length is exactly its counted whole seats and its two ends.
 - A pew's sections add up to its seats. Each is a whole number of seats and fits the delivery limit,
   and the plan has at most three sizes.
@@ -100,6 +102,9 @@ a one-seat section comes last.
   it lists for a section are those that each pew has under that section.
 - No spacing and offset on the steps has more seats, and there's a plan if any has a seat. This
   takes each row's seats as trimming finds them. That trimming finds them all is only tested.
+- No sections that fit the delivery limit could make a pew with fewer of one seat, and no spacing
+  and offset on the steps has as many seats and needs fewer. This too takes the pews as trimming
+  finds them.
 
 **Checked on every run,** before anything is printed: each pew is inside the room, is clear of every
 aisle, exit, wheelchair space and clearance, and has its legroom, with no wall, pillar, obstacle,
@@ -108,9 +113,11 @@ check keeps those rules, at every point of every pew. That the search's plans al
 tested. If one didn't, the command would stop with a panic and print no plan.
 
 **Only tested:**
-- That a valid survey is accepted and a wrong one is refused, and the defaults.
+- That a valid survey is accepted, that one that's wrong in any other way is refused, and the
+  defaults.
 - Trimming a row, and where a pew stands in its gap.
-- That no other sizes are less work, and how ties are broken.
+- That the search always finds sizes, that no others are less work, how ties are broken, and the
+  order of a pew's sections.
 - The warning about the way in, the printed text and drawing, and the exit codes.
 
 The broadest tests give the command random surveys as text, and read its report back. They measure
