@@ -122,7 +122,7 @@ fn draw_pew(edit line: List<Char>, pew: Pew, job: Job, scale: Scale) {
 type Scale { bounds: Rect, grid: Grid, lines_per_row: Int, last_column: Int }
 
 fn Scale.new(job: Job, grid: Grid) -> Scale {
-  // A doorway may have been measured on the outer face of its wall.
+  // A doorway may be a little outside the outline.
   exits = job.room.features.filter(feature => feature.kind == :exit)
   edges = job.room.outline.edges + exits.flat_map(exit => exit.shape.edges)
   bounds = Rect.around(edges.map(edge => edge.from))

@@ -195,6 +195,12 @@ test "the whole of every doorway is drawn, even if it's off its wall" (seed: u32
     exit => floor.allows_doorway(Area.polygon([exit.line.0, exit.line.1]).figure())
   )
 
+  // So would a wheelchair space that's now in a doorway's clearance.
+  ways_out = Sketch { ..drawn, wheelchair_spaces: [] }.floor()
+  drawn.wheelchair_spaces.retain(
+    space => ways_out.allows_wheelchair(Rect.around(space.figure().corners))
+  )
+
   tiles = tiles_for(drawn)
   if tiles.is_empty() { return }
 
