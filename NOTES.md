@@ -1,7 +1,11 @@
 # Notes
 
 ## Open questions about the spec
-None.
+- Is a run's end open if an aisle overlaps the end pew's legroom, but not at the very end? "Only the
+  ends count" is read as no, so the aisle has to be in the last millimetre or beyond it. That's the
+  reading that counts fewer seats.
+- Does a pew go as soon as it falls below `min_seats`, or after all the cuts? It's read as at once,
+  so its other seats count toward the cut. Three pews of 2 with a limit of 4 keep two, and not one.
 
 ## Rules that must always hold
 1. No pew stands outside the room, or in an aisle, an exit or a required clearance.
@@ -14,12 +18,22 @@ None.
 8. No plan is printed for a survey with a doorway that's under 200 mm wide, or has an end more than
    25 mm outside the room.
 9. No wheelchair space that's counted is in an aisle or an exit's clearance.
-10. No plan with as many seats, on the spacings and offsets tried, needs fewer one-seat sections.
+10. No plan with as many seats, on the spacings and offsets tried, needs fewer one-seat sections. With
+    `way_out`, that's over all its entries, and after the cuts.
+
+With `way_out`:
+
+11. Every counted seat has the printed legroom, in a run that's open to an aisle and within the
+    printed limit.
+12. Every aisle and wheelchair space is joined by aisles to an exit.
+13. No entry, spacing and offset tried leaves more seats.
 
 ## Other rules
 - The estimator places the wheelchair spaces, and they're never moved or counted as seats.
-- A pew with no straight path to an aisle is counted, even if a screen seals it off. A warning names
-  it, with its seats. A wheelchair space blocks a path too.
+- Without `way_out`, a pew with no straight path to an aisle is counted, even if a screen seals it
+  off. A warning names it, with its seats. A wheelchair space blocks a path too.
+- A path is as deep as the legroom, so a blockage in any part of that depth ends it. An aisle that
+  only touches the legroom isn't in it.
 - All rows are straight, face one way, and share one spacing and offset, across any aisle. A
   transept needs a survey of its own.
 - Ends and supports are fitted on site, so they're outside the delivery limit.
@@ -28,15 +42,17 @@ None.
   aisle has none, so draw it as wide as it has to be.
 - Legroom may lie in an aisle or a clearance, but not in an obstacle or a wheelchair space.
 - If seats, one-seat sections and work tie, fewer sizes win, then sizes that are more alike, then
-  wider spacing, and then the smaller offset.
-- Offsets begin where a row first has its legroom and clearance from the very front of the outline.
+  wider spacing, then the smaller offset, and then the `way_out` entry whose own legroom is greater.
+- Offsets begin where a row first has the `legroom` and `wall` clearances from the very front of the
+  outline, whatever legroom a `way_out` entry asks for.
 - A pew with an aisle at just one end stands against it. Any other stands as near the middle of the
-  room as it can.
+  room as it can. That goes for one that's shortened for the way out too.
 - A section has the fewest supports that `max_span` allows, evenly spaced.
 - A circle's odd diameter is rounded up.
 - A survey is refused if it has an unknown field, a polygon that crosses itself, a feature whose
   bounding box and clearance are wholly outside the room, a wheelchair space that isn't on open
   floor, a spacing under the depth plus the legroom, or a delivery limit under one seat.
+- A `way_out` that's empty or null is refused, and isn't taken as no table.
 - Coordinates are within 250 m of 0, and the pew's measurements, clearances, spacings and delivery
   limit are at most 20 m. Seat width, depth, span, legroom and exit clearance are at least 200 mm,
   which catches other units.
