@@ -136,3 +136,28 @@ fn fewest_sections(seats: Int, a: Int, b: Int, c: Int) -> (Int, Int)? {
 
   counts.min()
 }
+
+// The seats that each pew of a run keeps, when they come off one at a time.
+pub fn cut_run(
+  sizes: [Int],
+  open_ends: (Bool, Bool),
+  one_aisle: Int,
+  two_aisles: Int,
+  min_seats: Int,
+) -> List<Int> {
+  limit = [0, one_aisle, two_aisles][[open_ends.0, open_ends.1].count(is_open => is_open)]
+  var kept = copy sizes
+  while kept.sum() > limit {
+    next = match open_ends {
+      (true, true) => kept.find_where(seats => seats == kept.max())
+      (true, false) => kept.find_last_where(seats => seats > 0)
+      (false, _) => kept.find_where(seats => seats > 0)
+    }
+
+    at = next else panic("some pew has a seat")
+    kept[at] -= 1
+    if kept[at] < min_seats { kept[at] = 0 }
+  }
+
+  kept
+}

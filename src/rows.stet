@@ -4,7 +4,11 @@ import ./geometry { Edge, Rect }
 import ./room { Room }
 import ./shape { Shape }
 
-pub data Pew { footprint: Rect, seats: Int }
+pub data Pew {
+  footprint: Rect,
+  seats: Int,
+  gap: Rect,  // the free stretch of the row that it stands in
+}
 
 pub spec fn Pew.is_made_to(self, design: Design) -> Bool {
   @seats >= design.min_seats
@@ -20,8 +24,17 @@ pub fn fill(room: Room, design: Design, front: Int) -> List<Pew> {
   gaps_in(row, room).filter_map(gap => {
     seats = try design.seats_within(gap.width())
     if not room.has_space_for(gap) { return none }
-    Pew { footprint: place(design.length_of(seats), gap, room), seats }
+    Pew { footprint: place(design.length_of(seats), gap, room), seats, gap }
   })
+}
+
+// What's left of the pew if it keeps only `seats`, or none if that's too few to be worth making.
+pub fn Pew.shortened(self, seats: Int, design: Design, room: Room) -> Pew? {
+  claim if result is some(pew) and @is_made_to(design) { pew.is_made_to(design) }
+
+  if seats < design.min_seats { return none }
+  Rect { left, right, .. } = place(design.length_of(seats), @gap, room)
+  Pew { footprint: Rect { ..@footprint, left, right }, seats, gap: @gap }
 }
 
 // Whether someone can walk from this pew to an aisle, straight along the row's legroom.
@@ -91,7 +104,7 @@ fn cut_by(edge: Edge, strip: Rect, distance: Int) -> Rect? {
 }
 
 // Bisects for the greatest length that fits, or 0 if none does.
-fn longest(too_long: Int, fits: fn(Int) -> Bool) -> Int {
+pub fn longest(too_long: Int, fits: fn(Int) -> Bool) -> Int {
   var low = 0, high = too_long
   while high - low > 1 {
     middle = (low + high) / 2

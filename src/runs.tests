@@ -1,0 +1,87 @@
+import ./fixtures { block, hall, plain_design }
+import ./model
+import ./room { Feature }
+
+// Each pew's left end and seats, in a row from 1000 to 1500 whose legroom begins at 600.
+fn row(width: Int, features: [Feature], one_aisle: Int, two_aisles: Int) -> List<(Int, Int)> {
+  room = hall(width, 3000, features)
+  entry = Entry { legroom: 400, one_aisle, two_aisles }
+  cut_row(rows.fill(room, plain_design, 1000), entry, plain_design, room)
+    .map(pew => (pew.footprint.left, pew.seats))
+}
+
+fn aisle_at(left: Int) -> Feature { block(:aisle, left, 0, left + 1000, 3000) }
+
+// This parts two pews, and leaves their legroom open.
+fn post_at(left: Int) -> Feature { block(:pillar, left, 1000, left + 200, 1500) }
+
+test "a run with no open end is left out" {
+  expect row(5000, [], 9, 18) == []
+
+  blockage = block(each(:pillar, :obstacle, :wheelchair_space), 3100, 500, 3300, 1500)
+  expect row(5400, [aisle_at(0), blockage], 9, 18) == [(1000, 4)]
+}
+
+test "a millimetre of blockage in the legroom parts two runs, and one that touches it doesn't" {
+  expect row(5400, [aisle_at(0), block(:pillar, 3100, 999, 3300, 1500)], 9, 18) == [(1000, 4)]
+  expect row(5400, [aisle_at(0), block(:pillar, 3100, 0, 3300, 601)], 9, 18) == [(1000, 4)]
+  expect row(5400, [aisle_at(0), post_at(3100)], 9, 18) == [(1000, 4), (3300, 4)]
+}
+
+test "an aisle parts two runs, and each has its own limit" {
+  expect row(7200, [aisle_at(3100)], 4, 18) == [(1000, 4), (4100, 4)]
+}
+
+test "an end is open only if the aisle comes before any blockage" {
+  expect row(5000, [aisle_at(0), block(:pillar, 999, 700, 1100, 800)], 9, 18) == []
+  expect row(5000, [aisle_at(0), block(:pillar, 1, 700, 1000, 800)], 9, 18) == []
+  expect row(5000, [aisle_at(0), block(:pillar, 1, 700, 999, 800)], 9, 18) == [(1000, 7)]
+}
+
+test "an aisle in the legroom opens a run only at an end" {
+  expect row(4100, [block(:aisle, 0, 0, 4100, 601)], 3, 6) == [(500, 6)]
+  expect row(4100, [block(:aisle, 0, 0, 4099, 601)], 3, 6) == [(1250, 3)]
+  expect row(4100, [block(:aisle, 1, 0, 4100, 601)], 3, 6) == [(1250, 3)]
+  expect row(4100, [block(:aisle, 1, 0, 4099, 601)], 3, 6) == []
+  expect row(4100, [block(:aisle, 0, 0, 4100, 600)], 3, 6) == []
+}
+
+test "with one open end, the farthest pew is cut first" {
+  on_left = [aisle_at(0), post_at(3100)]
+  expect row(5400, on_left, 6, 18) == [(1000, 4), (3300, 2)]
+  expect row(5400, on_left, 5, 18) == [(1000, 4)]
+  expect row(5400, on_left, 3, 18) == [(1000, 3)]
+  expect row(5400, on_left, 1, 18) == []
+  expect row(5400, [post_at(2100), aisle_at(4400)], 6, 18) == [(1000, 2), (2300, 4)]
+}
+
+test "with two open ends, the longest pew is cut first, or the leftmost of those" {
+  features = [aisle_at(0), post_at(3100), aisle_at(6400)]
+  expect row(7400, features, 1, 10) == [(1000, 4), (3300, 6)]
+  expect row(7400, features, 1, 8) == [(1000, 4), (4300, 4)]
+  expect row(7400, features, 1, 7) == [(1000, 3), (4300, 4)]
+  expect row(7400, features, 1, 3) == [(5300, 2)]
+}
+
+test "a pew that goes takes all its seats off the run" {
+  expect cut_from_longest([2, 2, 2], 4, 2) == [0, 2, 2]
+}
+
+test "every small run is cut as if its seats came off one at a time" {
+  min_seats = each(1..=3)
+  ends = (each(true, false), each(true, false))
+  choices = [0, 1, 2, 5].map(extra => min_seats + extra)
+  var runs = choices.map(size => List.filled(1, size))
+  for _ in 0..3 {
+    runs += runs.flat_map(run => choices.map(size => run + [size]))
+  }
+
+  for sizes in Set.of(runs) {
+    for limit in 1..=sizes.sum() {
+      entry = Entry { legroom: 400, one_aisle: limit, two_aisles: limit + 1 }
+      kept = seats_kept(sizes, ends, entry, min_seats)
+      expect kept.map(seats => if seats < min_seats { 0 } else { seats })
+        == model.cut_run(sizes, ends, limit, limit + 1, min_seats)
+    }
+  }
+}
