@@ -1,9 +1,15 @@
 // All that the estimator says about one church.
 import ./design { Design, Dimension }
 import ./room { Room }
+import ./runs { Entry }
 
-pub data Job { room: Room, design: Design, spacing: Spacing, sections: Sections }
-  where spacing.min >= design.depth + room.legroom, design.seat_width <= sections.max_length
+pub data Job {
+  room: Room,
+  design: Design,
+  spacing: Spacing,
+  sections: Sections,
+  way_out: List<Entry> = [],  // empty if the survey has no such table
+} where spacing.min >= design.depth + room.legroom, design.seat_width <= sections.max_length
 
 pub type Step = Int where 1 <= it <= 20_000
 pub type SetupCost = Int where 0 <= it <= 1_000_000
@@ -19,3 +25,21 @@ pub data Sections {
 }
 
 pub fn Job.max_section_seats(self) -> Int { @sections.max_length / @design.seat_width }
+
+// A plan is made under one entry of the table, or under none if there's no table.
+pub spec fn Job.may_use(self, entry: Entry?) -> Bool {
+  if entry is some(chosen) { @way_out.has(chosen) } else { @way_out.is_empty() }
+}
+
+pub fn Job.legroom_under(self, entry: Entry?) -> Size {
+  claim result >= @room.legroom and (result == @room.legroom or result == entry?.legroom)
+  claim if entry is some(chosen) { result >= chosen.legroom }
+
+  if entry is some(chosen) { max(@room.legroom, chosen.legroom) } else { @room.legroom }
+}
+
+pub fn Job.room_under(self, entry: Entry?) -> Room {
+  claim result == Room { ..@room, legroom: @legroom_under(entry) }
+
+  Room { ..@room, legroom: @legroom_under(entry) }
+}

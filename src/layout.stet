@@ -1,74 +1,124 @@
-// Tries row spacings and offsets, and keeps the layout with the most seats, then the fewest
-// singles (one-seat sections), and then the simplest parts.
+// Tries row spacings and offsets, under each entry of any `way_out` table, and keeps the layout
+// with the most seats, then the fewest singles (one-seat sections), and then the simplest parts.
 part proofs/layout
 
-import ./catalogue { Catalogue, Choice, Demand }
+import ./catalogue { Catalogue, Choice, Demand, Rank }
 import ./job { Job }
 import ./rows { Pew }
+import ./runs { Entry }
 
 // Rows have their front edges at `first`, and every `spacing` behind it.
 pub data Grid { first: Int, spacing: Int }
 
 pub data Layout {
+  entry: Entry?,
   grid: Grid,
   pews: List<Pew>,  // row by row from the front, and left to right
   catalogue: Catalogue,
+  parts: Rank,
 }
 
-// Returns none if no grid has room for a pew.
+// Returns none if no grid is left with a pew.
 pub fn best(job: Job) -> Layout? {
+  claim if result is some(layout) { job.may_use(layout.entry) and layout.is_on_its_grid(job) }
+  claim no_layout_has_more(if result is some(layout) { seats_in(layout.pews) } else { 0 }, job)
   claim if result is some(layout) {
-    every pew in layout.pews { pew.is_made_to(job.design) }
+    no_layout_needs_fewer(singles_for(layout.pews, job), seats_in(layout.pews), job)
   }
 
-  claim if result is some(layout) { layout.catalogue.is_within(job.max_section_seats()) }
+  if job.way_out.is_empty() { return best_under(job, none) }
 
-  claim if result is some(layout) {
-    is_on_the_steps(layout.grid, job) and seats_in(layout.pews) == seats_on(layout.grid, job) > 0
+  var winner: Layout? = none
+  for entry in job.way_out {
+    layout = best_under(job, entry) else continue
+    if winner is some(other) and other.rank(job) <= layout.rank(job) { continue }
+    winner = layout
   }
 
-  claim no_grid_has_more(if result is some(layout) { seats_on(layout.grid, job) } else { 0 }, job)
+  winner
+}
 
+// Lower is better. Up to the last, these are in the order that `best_under` goes by.
+fn Layout.rank(self, job: Job) -> (Int, Int, Rank, Int, Int, Int) {
+  seats = @pews.sum(pew => pew.seats)
+  singles = @pews.sum(pew => catalogue.singles_needed(pew.seats, job.max_section_seats()))
+  (-seats, singles, @parts, -@grid.spacing, @grid.first, -(@entry?.legroom else 0))
+}
+
+fn best_under(job: Job, entry: Entry?) -> Layout? {
+  claim if result is some(layout) { layout.entry == entry and layout.is_on_its_grid(job) }
+  claim no_grid_has_more(if result is some(layout) { seats_in(layout.pews) } else { 0 }, job, entry)
   claim if result is some(layout) {
-    singles_for(layout.pews, job) == singles_on(layout.grid, job)
-      and no_grid_needs_fewer(singles_on(layout.grid, job), seats_on(layout.grid, job), job)
+    no_grid_needs_fewer(singles_for(layout.pews, job), seats_in(layout.pews), job, entry)
   }
 
-  var cache = RowCache(job)
-  grids = fullest_grids(job, edit cache)
+  var cache = RowCache(job, entry)
+  grids = fullest_grids(job, entry, edit cache)
   (grid, choice) = try simplest(grids, job, cache)
 
   var pews = List<Pew>()
   for front in grid.first..=last_front(job) by grid.spacing {
-    invariant seats_in(pews) + seats_from(front, grid.spacing, job) == seats_on(grid, job)
-    invariant singles_for(pews, job) + singles_from(front, grid.spacing, job)
-      == singles_on(grid, job)
+    invariant seats_in(pews) + seats_from(front, grid.spacing, job, entry)
+      == seats_on(grid, job, entry)
+    invariant singles_for(pews, job) + singles_from(front, grid.spacing, job, entry)
+      == singles_on(grid, job, entry)
 
-    pews += rows.fill(job.room, job.design, front)
+    pews += fill_row(front, job, entry)
   }
 
-  Layout { grid, pews, catalogue: choice.catalogue }
+  Layout { entry, grid, pews, catalogue: choice.catalogue, parts: choice.rank }
 }
 
-pub spec fn no_grid_has_more(seats: Int, job: Job) -> Bool {
-  every grid: Grid {
-    if is_on_the_steps(grid, job) { seats_on(grid, job) <= seats }
+fn fill_row(front: Int, job: Job, entry: Entry?) -> List<Pew> {
+  claim every pew in result { pew.is_made_to(job.design) }
+
+  limits = entry else return rows.fill(job.room, job.design, front)
+  room = job.room_under(entry)
+  runs.cut_row(rows.fill(room, job.design, front), limits, job.design, room)
+}
+
+// The layout is made to the job's design, and has the seats and singles of a grid that's tried.
+pub spec fn Layout.is_on_its_grid(self, job: Job) -> Bool {
+  every pew in @pews { pew.is_made_to(job.design) }
+    and @catalogue.is_within(job.max_section_seats())
+    and is_on_the_steps(@grid, job, @entry)
+    and seats_in(@pews) == seats_on(@grid, job, @entry) > 0
+    and singles_for(@pews, job) == singles_on(@grid, job, @entry)
+}
+
+pub spec fn no_layout_has_more(seats: Int, job: Job) -> Bool {
+  every entry: Entry? {
+    if job.may_use(entry) { no_grid_has_more(seats, job, entry) }
   }
 }
 
-pub spec fn no_grid_needs_fewer(singles: Int, seats: Int, job: Job) -> Bool {
+pub spec fn no_layout_needs_fewer(singles: Int, seats: Int, job: Job) -> Bool {
+  every entry: Entry? {
+    if job.may_use(entry) { no_grid_needs_fewer(singles, seats, job, entry) }
+  }
+}
+
+pub spec fn no_grid_has_more(seats: Int, job: Job, entry: Entry?) -> Bool {
   every grid: Grid {
-    if is_on_the_steps(grid, job) and seats_on(grid, job) == seats {
-      singles_on(grid, job) >= singles
+    if is_on_the_steps(grid, job, entry) { seats_on(grid, job, entry) <= seats }
+  }
+}
+
+spec fn no_grid_needs_fewer(singles: Int, seats: Int, job: Job, entry: Entry?) -> Bool {
+  every grid: Grid {
+    if is_on_the_steps(grid, job, entry) and seats_on(grid, job, entry) == seats {
+      singles_on(grid, job, entry) >= singles
     }
   }
 }
 
-// Offsets begin where a row first has both its legroom and its clearance from the very front.
-pub spec fn is_on_the_steps(grid: Grid, job: Job) -> Bool {
+// Offsets begin where a row first has both the survey's legroom and its clearance from the very
+// front. That's the same under every entry, so a table never adds a grid.
+pub spec fn is_on_the_steps(grid: Grid, job: Job, entry: Entry?) -> Bool {
   offset = offset_of(grid, job)
   job.spacing.min <= grid.spacing <= job.spacing.max
     and (grid.spacing - job.spacing.min) % job.spacing.step == 0
+    and (if entry is some(chosen) { grid.spacing >= job.design.depth + chosen.legroom })
     and 0 <= offset < grid.spacing
     and offset % job.spacing.step == 0
 }
@@ -78,31 +128,37 @@ spec fn offset_of(grid: Grid, job: Job) -> Int {
   min(from_front - job.room.legroom, from_front - job.room.wall_clearance)
 }
 
-pub spec fn seats_on(grid: Grid, job: Job) -> Int { seats_from(grid.first, grid.spacing, job) }
+pub spec fn seats_on(grid: Grid, job: Job, entry: Entry?) -> Int {
+  seats_from(grid.first, grid.spacing, job, entry)
+}
 
-// The seats that `rows.fill` finds in this row, and in those behind it that end within the room.
-spec fn seats_from(front: Int, spacing: Int, job: Job) -> Int {
+// The seats that `fill_row` finds in this row, and in those behind it that end within the room.
+spec fn seats_from(front: Int, spacing: Int, job: Job, entry: Entry?) -> Int {
   decreases job.room.outline.bounds.back - front
 
   bounds = job.room.outline.bounds
   if spacing <= 0 or front < bounds.front or front + job.design.depth > bounds.back { return 0 }
-  seats_in(pews_in_row(front, job) else []) + seats_from(front + spacing, spacing, job)
+  seats_in(pews_in_row(front, job, entry) else [])
+    + seats_from(front + spacing, spacing, job, entry)
 }
 
-// This is only for claims. To them it's none if `rows.fill` doesn't return.
-fn pews_in_row(front: Int, job: Job) -> List<Pew>? { rows.fill(job.room, job.design, front) }
+// This is only for claims. To them it's none if `fill_row` doesn't return.
+fn pews_in_row(front: Int, job: Job, entry: Entry?) -> List<Pew>? { fill_row(front, job, entry) }
 
 spec fn seats_in(pews: [Pew]) -> Int { pews.sum(pew => pew.seats) }
 
-spec fn singles_on(grid: Grid, job: Job) -> Int { singles_from(grid.first, grid.spacing, job) }
+spec fn singles_on(grid: Grid, job: Job, entry: Entry?) -> Int {
+  singles_from(grid.first, grid.spacing, job, entry)
+}
 
 // The singles that are needed by the pews that `seats_from` counts.
-spec fn singles_from(front: Int, spacing: Int, job: Job) -> Int {
+spec fn singles_from(front: Int, spacing: Int, job: Job, entry: Entry?) -> Int {
   decreases job.room.outline.bounds.back - front
 
   bounds = job.room.outline.bounds
   if spacing <= 0 or front < bounds.front or front + job.design.depth > bounds.back { return 0 }
-  singles_for(pews_in_row(front, job) else [], job) + singles_from(front + spacing, spacing, job)
+  singles_for(pews_in_row(front, job, entry) else [], job)
+    + singles_from(front + spacing, spacing, job, entry)
 }
 
 // The search calls `singles_needed` too, but its own claim is that no division has fewer.
@@ -118,24 +174,27 @@ fn last_front(job: Job) -> Int { job.room.outline.bounds.back - job.design.depth
 
 // The grids that tie for the most seats and then the fewest singles, widest spacing first, and then
 // smallest offset.
-fn fullest_grids(job: Job, edit cache: RowCache) -> List<Grid> {
-  proved require cache.is_true_of(job)
-  claim if result.is_empty() { no_grid_has_more(0, job) }
+fn fullest_grids(job: Job, entry: Entry?, edit cache: RowCache) -> List<Grid> {
+  proved require cache.is_true_of(job), cache.entry == entry
+  claim if result.is_empty() { no_grid_has_more(0, job, entry) }
   claim every grid in result {
-    is_on_the_steps(grid, job)
-      and seats_on(grid, job) > 0
-      and no_grid_has_more(seats_on(grid, job), job)
-      and no_grid_needs_fewer(singles_on(grid, job), seats_on(grid, job), job)
+    is_on_the_steps(grid, job, entry)
+      and seats_on(grid, job, entry) > 0
+      and no_grid_has_more(seats_on(grid, job, entry), job, entry)
+      and no_grid_needs_fewer(singles_on(grid, job, entry), seats_on(grid, job, entry), job, entry)
   }
 
   var grids = List<Grid>(), most_seats = 1, fewest_singles = 0
   for spacing in job.spacing.min..=job.spacing.max by job.spacing.step {
-    invariant cache.is_true_of(job) and are_fullest(grids, most_seats, spacing, 0, job)
-    invariant need_fewest(grids, fewest_singles, most_seats, spacing, 0, job)
+    invariant cache.is_true_of(job) and are_fullest(grids, most_seats, spacing, 0, job, entry)
+    invariant need_fewest(grids, fewest_singles, most_seats, spacing, 0, job, entry)
+
+    if spacing < job.design.depth + job.legroom_under(entry) { continue }
 
     for offset in 0..spacing by job.spacing.step {
-      invariant cache.is_true_of(job) and are_fullest(grids, most_seats, spacing, offset, job)
-      invariant need_fewest(grids, fewest_singles, most_seats, spacing, offset, job)
+      invariant cache.is_true_of(job)
+        and are_fullest(grids, most_seats, spacing, offset, job, entry)
+      invariant need_fewest(grids, fewest_singles, most_seats, spacing, offset, job, entry)
 
       grid = Grid { first: first_front(job) + offset, spacing }
       seats = cache.count_seats(job, grid)
@@ -178,17 +237,17 @@ fn simplest(grids: [Grid], job: Job, cache: RowCache) -> (Grid, Choice)? {
 }
 
 // Many grids have a row at the same place, so each place is trimmed only once.
-type RowCache { rows: List<RowSummary?> }
+type RowCache { entry: Entry?, rows: List<RowSummary?> }
 type RowSummary { seats: Int, singles: Int, pew_sizes: List<Int> }
 
-fn RowCache.new(job: Job) -> RowCache {
-  RowCache { rows: List.filled(job.room.outline.bounds.depth(), none) }
+fn RowCache.new(job: Job, entry: Entry?) -> RowCache {
+  RowCache { entry, rows: List.filled(job.room.outline.bounds.depth(), none) }
 }
 
 fn RowCache.count_seats(edit self, job: Job, grid: Grid) -> Int {
   proved require @is_true_of(job), grid.spacing > 0, grid.first >= job.room.outline.bounds.front
   claim @is_true_of(job)
-  claim result == seats_on(grid, job)
+  claim result == seats_on(grid, job, @entry)
 
   var seats = 0
   for front in grid.first..=last_front(job) by grid.spacing { seats += @seats_in_row(job, front) }
@@ -199,12 +258,12 @@ fn RowCache.count_seats(edit self, job: Job, grid: Grid) -> Int {
 fn RowCache.seats_in_row(edit self, job: Job, front: Int) -> Int {
   proved require @is_true_of(job)
   claim @is_true_of(job)
-  claim result == seats_in(pews_in_row(front, job) else [])
+  claim result == seats_in(pews_in_row(front, job, @entry) else [])
 
   at = front - job.room.outline.bounds.front
   if @rows[at] is some(row) { return row.seats }
 
-  pews = rows.fill(job.room, job.design, front)
+  pews = fill_row(front, job, @entry)
   seats = pews.sum(pew => pew.seats)
   singles = pews.sum(pew => catalogue.singles_needed(pew.seats, job.max_section_seats()))
   @rows[at] = RowSummary { seats, singles, pew_sizes: pews.map(pew => pew.seats) }
@@ -213,7 +272,7 @@ fn RowCache.seats_in_row(edit self, job: Job, front: Int) -> Int {
 
 fn RowCache.count_singles(self, job: Job, grid: Grid) -> Int {
   proved require @is_true_of(job), grid.spacing > 0, grid.first >= job.room.outline.bounds.front
-  claim result == singles_on(grid, job)
+  claim result == singles_on(grid, job, @entry)
 
   var singles = 0
   for front in grid.first..=last_front(job) by grid.spacing {

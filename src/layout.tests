@@ -100,3 +100,56 @@ test "no spacing and offset has more seats" (seed: u32) {
 
   expect layout_of(job).pews.sum(pew => pew.seats) == most_seats
 }
+
+// A hall with room for ten seats beside its aisle, and spacings of 900, 950 and 1000 mm.
+fn job_with_table(length: Int, table: [(Int, Int)]) -> Job {
+  Job {
+    ..plain_job(hall(6100, length, [block(:aisle, 0, 0, 1000, length)])),
+    way_out: table.map(((legroom, seats)) => Entry {
+      legroom,
+      one_aisle: seats,
+      two_aisles: seats,
+    }),
+  }
+}
+
+test "the entry that leaves the most seats wins, whether by more rows or longer ones" {
+  table = each([(400, 7), (500, 9)], [(500, 9), (400, 7)])
+  expect layout_of(job_with_table(3600, table)).pews.map(pew => pew.seats) == [7, 7, 7, 7]
+  expect layout_of(job_with_table(3599, table)).pews.map(pew => pew.seats) == [9, 9, 9]
+}
+
+test "an entry isn't tried on a spacing that's too tight for it" {
+  // A third row fits at a spacing of 950 mm.
+  expect layout_of(job_with_table(2950, [(450, 9)])).pews.size == 3
+  expect layout_of(job_with_table(2950, [(451, 9)])).pews.size == 2
+  expect layout_of(job_with_table(3000, [(400, 2), (501, 9)])).entry?.legroom == 400
+}
+
+test "offsets stay on the survey's own steps, whatever an entry's legroom" {
+  expect layout_of(job_with_table(950, [(423, 9)])).grid.first == 450
+  expect best(job_with_table(949, [(423, 9)])) is none
+}
+
+test "an entry with more legroom wins only if all else ties" {
+  // The clearance is 400 mm, so both of these give the same legroom.
+  same_legroom = each([(300, 8), (350, 8)], [(350, 8), (300, 8)])
+  expect layout_of(job_with_table(3000, same_legroom)).entry?.legroom == 350
+
+  // Here the second needs a greater offset.
+  expect layout_of(job_with_table(3000, [(400, 8), (450, 8)])).entry?.legroom == 400
+}
+
+test "of two entries that leave the same seats, the one with fewer one-seat sections wins" {
+  // These leave four rows of three, and three rows of four.
+  var job = job_with_table(3600, [(400, 3), (500, 4)])
+  job.sections = Sections { max_length: 1000, setup_cost: 0 }
+  expect layout_of(job).entry?.legroom == 500
+}
+
+test "of two entries that leave the same seats, the one that's less work wins" {
+  // These leave four rows of three, and three rows of four that take two sections each.
+  var job = job_with_table(3600, [(400, 3), (500, 4)])
+  job.sections.max_length = 1500
+  expect layout_of(job).entry?.legroom == 400
+}

@@ -4,7 +4,9 @@ import ./catalogue { Catalogue, singles_needed }
 import ./geometry { Rect }
 import ./job { Job }
 import ./layout { Grid }
+import ./room { Room }
 import ./rows
+import ./runs { Entry }
 import ./supports
 
 pub data Pew {
@@ -15,11 +17,12 @@ pub data Pew {
 }
 
 pub type Plan {
+  pub readonly entry: Entry?,  // the one that governs the plan, if the survey has a `way_out` table
   pub readonly grid: Grid,
   pub readonly pews: List<Pew>,  // row by row from the front, and left to right
 }
 
-// Returns none if no pew fits.
+// Returns none if no pew fits, or none has a way out.
 pub fn make(job: Job) -> Plan? {
   claim if result is some(plan) {
     every pew in plan.pews { can_be_built(pew, job) }
@@ -31,14 +34,16 @@ pub fn make(job: Job) -> Plan? {
     every pew in plan.pews { has_fewest_singles(pew, job) }
   }
 
-  // So there's a plan whenever any spacing and offset has a seat.
-  claim layout.no_grid_has_more(
+  claim if result is some(plan) { job.may_use(plan.entry) }
+
+  // So there's a plan whenever any entry, spacing and offset has a seat.
+  claim layout.no_layout_has_more(
     if result is some(plan) { plan.pews.sum(pew => pew.seats) } else { 0 },
     job,
   )
 
   claim if result is some(plan) {
-    layout.no_grid_needs_fewer(
+    layout.no_layout_needs_fewer(
       plan.pews.sum(pew => singles_in(pew, job)),
       plan.pews.sum(pew => pew.seats),
       job,
@@ -47,16 +52,19 @@ pub fn make(job: Job) -> Plan? {
 
   // These two hold because of the check below.
   claim if result is some(plan) {
-    every pew in plan.pews { job.room.allows(pew.footprint) }
+    every pew in plan.pews { job.room_under(plan.entry).allows(pew.footprint) }
   }
 
-  claim if result is some(plan) { are_out_of_each_others_way(plan.pews, job.room.legroom) }
+  claim if result is some(plan) {
+    are_out_of_each_others_way(plan.pews, job.legroom_under(plan.entry))
+  }
 
   proposal = try layout.best(job)
   pews = proposal.pews.map(pew => build(pew, proposal.catalogue, job))
-  if not stand_clear(pews, job) { panic("the search put a pew where there's no space for it") }
+  room = job.room_under(proposal.entry)
+  if not stand_clear(pews, room) { panic("the search put a pew where there's no space for it") }
 
-  Plan { grid: proposal.grid, pews }
+  Plan { entry: proposal.entry, grid: proposal.grid, pews }
 }
 
 pub spec fn can_be_built(pew: Pew, job: Job) -> Bool {
@@ -138,24 +146,24 @@ fn build(pew: rows.Pew, catalogue: Catalogue, job: Job) -> Pew {
   }
 }
 
-fn stand_clear(pews: [Pew], job: Job) -> Bool {
+fn stand_clear(pews: [Pew], room: Room) -> Bool {
   for at, pew in pews {
-    invariant if every other in pews { can_be_built(other, job) } {
+    invariant if every other in pews { has_area(other.footprint) } {
       every later in 0..at {
         every earlier in 0..later {
-          follows(pews[later].footprint, pews[earlier].footprint, job.room.legroom)
+          follows(pews[later].footprint, pews[earlier].footprint, room.legroom)
         }
       }
     }
 
-    if not job.room.has_space_for(pew.footprint) { return false }
-    if at > 0 and not follows(pew.footprint, pews[at - 1].footprint, job.room.legroom) {
-      return false
-    }
+    if not room.has_space_for(pew.footprint) { return false }
+    if at > 0 and not follows(pew.footprint, pews[at - 1].footprint, room.legroom) { return false }
   }
 
   true
 }
+
+spec fn has_area(rect: Rect) -> Bool { rect.left < rect.right and rect.front < rect.back }
 
 // Whether a pew is further along the same row as an earlier one, or has its legroom behind it.
 fn follows(pew: Rect, earlier: Rect, legroom: Int) -> Bool {

@@ -2,7 +2,6 @@ import ./design { Design }
 import ./fixtures { block, hall, plain_job, random_room }
 import ./job { Sections, Spacing }
 import ./measure
-import ./room { Room }
 
 test "a long pew is made of sections, with a support at each joint" {
   plan = make(plain_job(hall(3600, 900))) else panic("no pew fits")
@@ -28,19 +27,19 @@ fn pew_at(left: Int, front: Int) -> Pew {
 }
 
 test "the final check refuses pews that are in a wheelchair space or in each other's way" {
-  job = plain_job(hall(5000, 5000, [block(:wheelchair_space, 2200, 0, 3100, 1400)]))
-  expect stand_clear([pew_at(0, 400), pew_at(1100, 400), pew_at(0, 1300)], job)
-  expect not stand_clear([pew_at(0, 400), pew_at(1101, 400)], job)
-  expect not stand_clear([pew_at(0, 400), pew_at(1099, 400)], job)
-  expect not stand_clear([pew_at(0, 400), pew_at(1100, 400), pew_at(0, 1299)], job)
+  room = hall(5000, 5000, [block(:wheelchair_space, 2200, 0, 3100, 1400)])
+  expect stand_clear([pew_at(0, 400), pew_at(1100, 400), pew_at(0, 1300)], room)
+  expect not stand_clear([pew_at(0, 400), pew_at(1101, 400)], room)
+  expect not stand_clear([pew_at(0, 400), pew_at(1099, 400)], room)
+  expect not stand_clear([pew_at(0, 400), pew_at(1100, 400), pew_at(0, 1299)], room)
 }
 
 test "the final check asks for the room's own legroom" {
   legroom = each(250, 700)
-  job = plain_job(Room { ..hall(5000, 5000), legroom })
-  expect stand_clear([pew_at(0, legroom), pew_at(0, 2 * legroom + 500)], job)
-  expect not stand_clear([pew_at(0, legroom - 1)], job)
-  expect not stand_clear([pew_at(0, legroom), pew_at(0, 2 * legroom + 499)], job)
+  room = Room { ..hall(5000, 5000), legroom }
+  expect stand_clear([pew_at(0, legroom), pew_at(0, 2 * legroom + 500)], room)
+  expect not stand_clear([pew_at(0, legroom - 1)], room)
+  expect not stand_clear([pew_at(0, legroom), pew_at(0, 2 * legroom + 499)], room)
 }
 
 type Short = Int where 200 <= it <= 600
