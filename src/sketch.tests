@@ -15,9 +15,11 @@ pub data Sketch {
   pew: Pew,
   row_spacing: Spacing,
   sections: Sections,
+  way_out: List<Entry>? = none,
 }
 
 Sketch is Json
+pub Entry is Json
 
 pub type Position = (Int, Int)
 pub type Area = rectangle(Position, Position) | circle(Circle) | polygon(List<Position>)
@@ -26,6 +28,7 @@ pub data Exit { line: (Position, Position) }
 pub data Pew { seat_width: Int, depth: Int, end_width: Int, max_span: Int, min_seats: Int }
 pub data Spacing { min: Int, max: Int, step: Int }
 pub data Sections { max_length: Int, setup_cost: Int }
+pub data Entry { legroom: Int, one_aisle: Int, two_aisles: Int }
 
 pub data Clearances {
   legroom: Int,

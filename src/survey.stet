@@ -6,6 +6,7 @@ import ./design { Allowance, Design, Dimension }
 import ./geometry { Edge, Point, Rect }
 import ./job { Job, Sections, Spacing }
 import ./room { Feature, Kind, Room }
+import ./runs { Entry }
 import ./shape { Shape }
 
 const min_doorway_width = 200
@@ -24,9 +25,12 @@ data Survey {
   pew: Design,
   row_spacing: Spacing,
   sections: Sections,
+  way_out: Table?,
 }
 
-Survey is Json
+Survey is Json { null_is_none = false }
+
+type Table = List<Entry> where 1 <= it.size <= 12
 
 // The longest church is about 220 m, and this limit keeps the geometry's products within an Int.
 type Coordinate = Int where -250_000 <= it <= 250_000
@@ -69,11 +73,30 @@ pub fn parse(source: [u8]) -> Job {
     fail invalid("sections.max_length", "is too short for even one seat")
   }
 
+  if survey.way_out is some(entries) { check_table(entries, survey.pew, survey.row_spacing) }
+
   Job {
     room: survey.room(),
     design: survey.pew,
     spacing: survey.row_spacing,
     sections: survey.sections,
+    way_out: survey.way_out else [],
+  }
+}
+
+fn check_table(entries: [Entry], pew: Design, spacing: Spacing) {
+  for at, entry in entries {
+    if entries[..at].find_where(other => other.legroom == entry.legroom) is some(earlier) {
+      fail invalid("way_out[{at}]", "has the same legroom as way_out[{earlier}]")
+    }
+  }
+
+  widest = spacing.max - (spacing.max - spacing.min) % spacing.step
+  if entries.all(entry => pew.depth + entry.legroom > widest) {
+    fail invalid(
+      "way_out",
+      "no entry fits a spacing that's tried. The widest is {widest} mm, which leaves {widest - pew.depth} mm of legroom",
+    )
   }
 }
 

@@ -232,3 +232,35 @@ test "a damaged file doesn't cause a panic" (position: u16, byte: u8) {
   source[position % source.size] = byte
   _ = parse(source) catch _ { return }
 }
+
+// What's said about the chapel with this `way_out`. Its spacings leave 400 to 500 mm of legroom.
+fn table_verdict(entries: Str) -> Text { verdict(`"pew":`, "\"way_out\": {entries}, \"pew\":") }
+
+fn table_of(legrooms: [Int], one_aisle: Int = 7, two_aisles: Int = 14) -> Text {
+  json.encode(legrooms.map(legroom => sketch.Entry { legroom, one_aisle, two_aisles }))
+}
+
+test "a table has 1 to 12 entries, and no two with the same legroom" {
+  expect table_verdict(table_of(List.filled_by(12, at => 600 - 10 * at))) == "accepted"
+  expect table_verdict(table_of(List.filled_by(each(0, 13), at => 600 - 10 * at)))
+    == "way_out: must have 1 to 12 items"
+  expect table_verdict("null") == "way_out: is null"
+  expect table_verdict(table_of([300, 400, 300]))
+    == "way_out[2]: has the same legroom as way_out[0]"
+}
+
+test "an entry is refused just outside its limits" {
+  expect table_verdict(table_of([200, 20_000], each(1, 10_000), 10_000)) == "accepted"
+  expect table_verdict(table_of([400, each(199, 20_001)]))
+    == "way_out[1].legroom: must be 200 to 20000"
+  expect table_verdict(table_of([400], 0, 14)) == "way_out[0].one_aisle: must be 1 to 10000"
+  expect table_verdict(table_of([400], 7, 10_001)) == "way_out[0].two_aisles: must be 1 to 10000"
+  expect table_verdict(table_of([400], 7, 6)) == "way_out[0]: two_aisles is less than one_aisle"
+}
+
+test "some entry has to fit a spacing that's tried" {
+  expect table_verdict(table_of([501, 500])) == "accepted"
+  expect table_verdict(table_of([501, 600]))
+    == "way_out: no entry fits a spacing that's tried. The widest is 1000 mm, which leaves 500 mm"
+      + " of legroom"
+}

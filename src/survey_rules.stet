@@ -6,6 +6,7 @@ spec fn Survey.is_read_as(self, job: Job) -> Bool {
     and job.design == @pew
     and job.spacing == @row_spacing
     and job.sections == @sections
+    and (if @way_out is some(entries) { job.way_out == entries } else { job.way_out.is_empty() })
 }
 
 spec fn Survey.describes(self, room: Room) -> Bool {
