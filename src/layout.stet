@@ -69,6 +69,22 @@ fn best_under(job: Job, entry: Entry?) -> Layout? {
   Layout { entry, grid, pews, catalogue: choice.catalogue, parts: choice.rank }
 }
 
+// The seats that the job would have with no `way_out` table.
+pub fn seats_without_table(job: Job) -> Int {
+  claim is_most_without_table(result, job)
+
+  var cache = RowCache(job, none)
+  grid = fullest_grids(job, none, edit cache).first() else return 0
+  cache.count_seats(job, grid)
+}
+
+pub spec fn is_most_without_table(seats: Int, job: Job) -> Bool {
+  no_grid_has_more(seats, job, none)
+    and (seats == 0 or any grid: Grid {
+      is_on_the_steps(grid, job, none) and seats_on(grid, job, none) == seats
+    })
+}
+
 fn fill_row(front: Int, job: Job, entry: Entry?) -> List<Pew> {
   claim every pew in result { pew.is_made_to(job.design) }
 

@@ -3,7 +3,7 @@ import server/scenarios { CommandResult, run_command }
 import ./geometry { Rect }
 import ./model
 import ./printout { Printout }
-import ./sketch { Exit, Sketch }
+import ./sketch { Entry, Exit, Sketch }
 
 const chapel: Str = embed "../examples/chapel.json"
 const readme: Str = embed "../README.md"
@@ -303,6 +303,272 @@ test "if only two seats fit the door, each odd pew ends in one one-seat section"
     4.2  4507  3100    1100      2  1000               -
 
     """)
+}
+
+// A room with a door at its back from `door` to 800 mm on, and a way_out table of one entry.
+fn church(width: Int, length: Int, door: Int, aisles: [sketch.Area]) -> Sketch {
+  Sketch {
+    ..nave,
+    outline: [(0, 0), (width, 0), (width, length), (0, length)],
+    aisles,
+    exits: [Exit { line: ((door, length), (door + 800, length)) }],
+    clearances: sketch.Clearances { ..nave.clearances, exit: 200 },
+    way_out: some([Entry { legroom: 400, one_aisle: 7, two_aisles: 14 }]),
+  }
+}
+
+test "a run with one aisle is cut from its far end, and one with none is left out" with scenarios {
+  var drawn = church(11_600, 3600, 5400, [:rectangle((5200, 0), (6400, 3600))])
+  drawn.pillars = [
+    :rectangle((2900, 1300), (3100, 1800)),
+    :rectangle((9500, 1300), (9700, 1800)),
+    :rectangle((2900, 1900), (3100, 2700)),
+  ]
+
+  check_prints(drawn, """
+    FLOOR PLAN
+    The front is at the top. A character is about 178 mm wide and 450 mm deep.
+
+    ##################################################################
+    #        [==========|========]......[==========|========]        #
+    #                             ......                             #
+    #       [======]OO[==========]......[========|======]OO          #
+    #               OO            ......                 OO          #
+    #               OO[==========]......[==========|========]        #
+    #               OO            ......                             #
+    #        [==========|========]......[==========|========]        #
+    ##############################EEEEEE##############################
+
+    [==|==] pew, with a joint   . aisle   W wheelchair space   E exit
+    O pillar   X obstacle   # wall
+
+    SEAT COUNT
+    52 seats in 9 pews, and 0 wheelchair spaces
+    4 rows at a spacing of 900 mm
+    Way out: 400 mm legroom, at most 7 seats to one aisle or 14 between two
+    25 seats given up for the way out
+
+    WORKSHOP LIST
+    Make  Part
+       7  4-seat section, 2000 mm long, supported at 1000
+       8  3-seat section, 1500 mm long
+      13  support
+       9  left end
+       9  right end
+
+    PEWS
+    x and y are the front left corner. Supports are measured from inside the left end.
+    Pew     x     y  Length  Seats  Sections     Supports at
+    1.1  1600   400    3600      7  2000 + 1500  1000, 2000
+    1.2  6400   400    3600      7  2000 + 1500  1000, 2000
+    2.1  1300  1300    1600      3  1500         -
+    2.2  3100  1300    2100      4  2000         1000
+    2.3  6400  1300    3100      6  1500 + 1500  1500
+    3.1  3100  2200    2100      4  2000         1000
+    3.2  6400  2200    3600      7  2000 + 1500  1000, 2000
+    4.1  1600  3100    3600      7  2000 + 1500  1000, 2000
+    4.2  6400  3100    3600      7  2000 + 1500  1000, 2000
+
+    """)
+}
+
+test "a run between two aisles is cut from its longest pew" with scenarios {
+  var drawn = church(9400, 3700, 4200, [
+    :rectangle((0, 0), (1000, 3700)),
+    :rectangle((8400, 0), (9400, 3700)),
+    :rectangle((0, 2700), (9400, 3700)),
+  ])
+  drawn.exits = [Exit { line: ((4200, 3700), (5200, 3700)) }]
+  drawn.pillars = [:rectangle((4600, 1300), (4800, 1800)), :rectangle((3100, 1900), (3300, 2700))]
+  drawn.way_out = some([Entry { legroom: 300, one_aisle: 5, two_aisles: 11 }])
+  check_prints(drawn, """
+    FLOOR PLAN
+    The front is at the top. A character is about 177 mm wide and 450 mm deep.
+
+    ######################################################
+    #.....     [=====|====|=============|=====]     .....#
+    #.....                                          .....#
+    #.....[=============]     OO  [=====|====|=====].....#
+    #.....           OOO      OO                    .....#
+    #.....[=====|===]OOO             [=============].....#
+    #................OOO.................................#
+    #....................................................#
+    ########################EEEEEE########################
+
+    [==|==] pew, with a joint   . aisle   W wheelchair space   E exit
+    O pillar   X obstacle   # wall
+
+    SEAT COUNT
+    31 seats in 5 pews, and 0 wheelchair spaces
+    3 rows at a spacing of 900 mm
+    Way out: 400 mm legroom, at most 5 seats to one aisle or 11 between two
+    11 seats given up for the way out
+
+    WORKSHOP LIST
+    Make  Part
+       3  5-seat section, 2500 mm long, supported at 1250
+       8  2-seat section, 1000 mm long
+       9  support
+       5  left end
+       5  right end
+
+    PEWS
+    x and y are the front left corner. Supports are measured from inside the left end.
+    Pew     x     y  Length  Seats  Sections                   Supports at
+    1.1  1900   400    5600     11  1000 + 1000 + 2500 + 1000  1000, 2000, 3250, 4500
+    2.1  1000  1300    2600      5  2500                       1250
+    2.2  5300  1300    3100      6  1000 + 1000 + 1000         1000, 2000
+    3.1  1000  2200    2100      4  1000 + 1000                1000
+    3.2  5800  2200    2600      5  2500                       1250
+
+    """)
+}
+
+test "the entry that leaves the most seats governs the plan" with scenarios {
+  var drawn = church(6300, 3000, 200, [:rectangle((0, 0), (1200, 3000))])
+  drawn.row_spacing = sketch.Spacing { min: 900, max: 1000, step: 50 }
+  drawn.way_out = some([
+    Entry { legroom: 500, one_aisle: 9, two_aisles: 18 },
+    Entry { legroom: 300, one_aisle: 7, two_aisles: 14 },
+    Entry { legroom: 600, one_aisle: 12, two_aisles: 24 },
+    Entry { legroom: 450, one_aisle: 8, two_aisles: 16 },
+  ])
+
+  check_prints(drawn, """
+    FLOOR PLAN
+    The front is at the top. A character is about 196 mm wide and 500 mm deep.
+
+    #################################
+    #......[======|=======|======]  #
+    #......                         #
+    #......[======|=======|======]  #
+    #......                         #
+    #......[======|=======|======]  #
+    #EEEEE###########################
+
+    [==|==] pew, with a joint   . aisle   W wheelchair space   E exit
+    O pillar   X obstacle   # wall
+
+    SEAT COUNT
+    27 seats in 3 pews, and 0 wheelchair spaces
+    3 rows at a spacing of 1000 mm
+    Way out: 500 mm legroom, at most 9 seats to one aisle or 18 between two
+    3 seats given up for the way out
+
+    WORKSHOP LIST
+    Make  Part
+       9  3-seat section, 1500 mm long
+       6  support
+       3  left end
+       3  right end
+
+    PEWS
+    x and y are the front left corner. Supports are measured from inside the left end.
+    Pew     x     y  Length  Seats  Sections            Supports at
+    1.1  1200   500    4600      9  1500 + 1500 + 1500  1500, 3000
+    2.1  1200  1500    4600      9  1500 + 1500 + 1500  1500, 3000
+    3.1  1200  2500    4600      9  1500 + 1500 + 1500  1500, 3000
+
+    """)
+}
+
+test "a cross aisle opens both ends of a run, and things that are 25 mm apart meet" with scenarios {
+  var drawn = church(7400, 3600, 3300, [
+    :rectangle((3100, 0), (4300, 3575)),
+    :rectangle((4325, 1800), (7400, 2800)),
+  ])
+  drawn.wheelchair_spaces = [:rectangle((2175, 0), (3075, 1300))]
+  drawn.way_out = some([400, 350].map(legroom => Entry { legroom, one_aisle: 4, two_aisles: 6 }))
+  check_prints(drawn, """
+    FLOOR PLAN
+    The front is at the top. A character is about 176 mm wide and 450 mm deep.
+
+    ###########################################
+    #            WWWWW.......[====|=====]     #
+    #            WWWWW.......                 #
+    #                 .......[====|=====]     #
+    #                 ........................#
+    #     [=====|====]........................#
+    #                 .......                 #
+    #     [=====|====].......[====|=====|====]#
+    ###################EEEEE###################
+
+    [==|==] pew, with a joint   . aisle   W wheelchair space   E exit
+    O pillar   X obstacle   # wall
+
+    SEAT COUNT
+    22 seats in 5 pews, and 1 wheelchair space
+    4 rows at a spacing of 900 mm
+    Way out: 400 mm legroom, at most 4 seats to one aisle or 6 between two
+    16 seats given up for the way out
+
+    WORKSHOP LIST
+    Make  Part
+      11  2-seat section, 1000 mm long
+       6  support
+       5  left end
+       5  right end
+
+    PEWS
+    x and y are the front left corner. Supports are measured from inside the left end.
+    Pew     x     y  Length  Seats  Sections            Supports at
+    1.1  4300   400    2100      4  1000 + 1000         1000
+    2.1  4300  1300    2100      4  1000 + 1000         1000
+    3.1  1000  2200    2100      4  1000 + 1000         1000
+    4.1  1000  3100    2100      4  1000 + 1000         1000
+    4.2  4300  3100    3100      6  1000 + 1000 + 1000  1000, 2000
+
+    """)
+}
+
+const small_church = church(7400, 3600, 3300, [:rectangle((3100, 0), (4300, 3600))])
+
+test "a table is refused if it only fits a spacing that's off the steps" with scenarios {
+  var drawn = small_church
+  drawn.row_spacing.max = 950
+  drawn.way_out = some([Entry { legroom: 401, one_aisle: 7, two_aisles: 14 }])
+  check_refused(drawn, "way_out")
+}
+
+test "the way out's numbers of seats are written as the others are" with scenarios {
+  // Each row has room for 51 seats.
+  (rows, one_aisle, two_aisles, limits, given_up) = each(
+    (1, 1200, 2400, "1,200 seats to one aisle or 2,400", "0 seats"),
+    (1, 50, 50, "50 seats to one aisle or 50", "1 seat"),
+    (24, 1, 1, "1 seat to one aisle or 1", "1,200 seats"),
+  )
+
+  var drawn = church(26_800, 1500 * rows, 200, [:rectangle((0, 0), (1200, 1500 * rows))])
+  drawn.pew.min_seats = 1
+  drawn.row_spacing = sketch.Spacing { min: 1500, max: 1500, step: 100 }
+  drawn.way_out = some([Entry { legroom: 1000, one_aisle, two_aisles }])
+  with_tool(() => {
+    expect run_command("-", input: drawn.text()).stdout.contains("""
+      at a spacing of 1500 mm
+      Way out: 1000 mm legroom, at most {limits} between two
+      {given_up} given up for the way out
+
+      WORKSHOP LIST
+      """)
+  })
+}
+
+test "exits with 1 if no pew has a way out, and says so only if some would fit" with scenarios {
+  var drawn = small_church
+  drawn.way_out = some([Entry { legroom: 400, one_aisle: 1, two_aisles: 1 }])
+  with_tool(() => {
+    expect run_command("-", input: drawn.text()) == CommandResult {
+      exit_code: 1,
+      stderr: "pews: no pew has a way out. Some fit in this room, but none is left under the"
+        + " way_out table\n",
+    }
+
+    drawn.clearances.wall = 2000
+    expect run_command("-", input: drawn.text()) == CommandResult {
+      exit_code: 1,
+      stderr: "pews: no pew fits in this room. Are its lengths in millimetres?\n",
+    }
+  })
 }
 
 // Gives the command a random survey's text, and passes on what it prints. The command may only give

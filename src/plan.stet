@@ -19,7 +19,8 @@ pub data Pew {
 pub type Plan {
   pub readonly entry: Entry?,  // the one that governs the plan, if the survey has a `way_out` table
   pub readonly grid: Grid,
-  pub readonly pews: List<Pew>,  // row by row from the front, and left to right
+  pub readonly pews: List<Pew>,      // row by row from the front, and left to right
+  pub readonly seats_given_up: Int,  // how many more it would have without the table
 }
 
 // Returns none if no pew fits, or none has a way out.
@@ -50,6 +51,10 @@ pub fn make(job: Job) -> Plan? {
     )
   }
 
+  claim if result is some(plan) and plan.entry is not none {
+    layout.is_most_without_table(plan.pews.sum(pew => pew.seats) + plan.seats_given_up, job)
+  }
+
   // These two hold because of the check below.
   claim if result is some(plan) {
     every pew in plan.pews { job.room_under(plan.entry).allows(pew.footprint) }
@@ -64,7 +69,13 @@ pub fn make(job: Job) -> Plan? {
   room = job.room_under(proposal.entry)
   if not stand_clear(pews, room) { panic("the search put a pew where there's no space for it") }
 
-  Plan { entry: proposal.entry, grid: proposal.grid, pews }
+  seats_given_up = if proposal.entry is none {
+    0
+  } else {
+    layout.seats_without_table(job) - pews.sum(pew => pew.seats)
+  }
+
+  Plan { entry: proposal.entry, grid: proposal.grid, pews, seats_given_up }
 }
 
 pub spec fn can_be_built(pew: Pew, job: Job) -> Bool {

@@ -22,16 +22,28 @@ fn seat_count(plan: Plan, job: Job) -> Text {
     SEAT COUNT
     {seats} in {pews}, and {spaces.with_noun("wheelchair space")}
     {plan.rows().size.with_noun("row")} at a spacing of {plan.grid.spacing} mm
-    {access_warning(plan, job)}
+    {way_out(plan, job)}{access_warning(plan, job)}
+    """
+}
+
+fn way_out(plan: Plan, job: Job) -> Text {
+  entry = plan.entry else return ""
+  (to_one, between_two) = (entry.one_aisle.with_noun("seat"), entry.two_aisles.with_commas())
+  limits = "at most {to_one} to one aisle or {between_two} between two"
+  """
+    Way out: {job.legroom_under(entry)} mm legroom, {limits}
+    {plan.seats_given_up.with_noun("seat")} given up for the way out
+
     """
 }
 
 // Only the estimator can tell whether people can get around what's in the way.
 fn access_warning(plan: Plan, job: Job) -> Text {
+  room = job.room_under(plan.entry)
   var names = List<Text>(), seats = 0
   for row_index, row in plan.rows() {
     for index, pew in row {
-      if rows.leads_to_aisle(job.room, pew.footprint) { continue }
+      if rows.leads_to_aisle(room, pew.footprint) { continue }
       names.push(pew_name(row_index, index))
       seats += pew.seats
     }
