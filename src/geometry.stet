@@ -178,6 +178,30 @@ pub fn Edge.meets(self, other: Edge) -> Bool {
     and @bounds().grown(1).overlaps(other.bounds())
 }
 
+// Whether each edge has its ends on opposite sides of the other.
+pub fn Edge.crosses(self, other: Edge) -> Bool {
+  claim if result { share_a_point(self, other) }
+
+  @side_of(other.from) * @side_of(other.to) < 0 and other.side_of(@from) * other.side_of(@to) < 0
+}
+
+pub spec fn share_a_point(edge: Edge, other: Edge) -> Bool {
+  any crossing: Crossing { crossing.is_of(edge, other) }
+}
+
+// The points that are `first / parts` of the way along one edge, and `second / parts` along
+// another.
+spec data Crossing { parts: Int, first: Int, second: Int }
+
+spec fn Crossing.is_of(self, a: Edge, b: Edge) -> Bool {
+  0 < @first < @parts
+    and 0 < @second < @parts
+    and @parts * (b.from.x - a.from.x)
+      == @first * (a.to.x - a.from.x) - @second * (b.to.x - b.from.x)
+    and @parts * (b.from.y - a.from.y)
+      == @first * (a.to.y - a.from.y) - @second * (b.to.y - b.from.y)
+}
+
 // This is 1 on one side of the edge's line, -1 on the other, and 0 on the line.
 pub fn Edge.side_of(self, point: Point) -> Int {
   ((@to.x - @from.x) * (point.y - @from.y) - (@to.y - @from.y) * (point.x - @from.x)).sign()

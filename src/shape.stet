@@ -92,6 +92,26 @@ pub fn Shape.is_near(self, point: Point, margin: Int) -> Bool {
   @has_middle_of(Rect.around([point])) or @edges.any(edge => edge.is_near(point, @radius + margin))
 }
 
+// Whether the shapes overlap, or come within `margin` of each other in a straight line. Unless
+// their edges cross, a corner of one is as near to the other as anything is.
+pub fn Shape.meets(self, other: Shape, margin: Size) -> Bool {
+  claim if result { @reaches(other, margin) }
+
+  @bounds.grown(margin + 1).overlaps(other.bounds)
+    and (@edges.any(edge => other.is_near(edge.from, @radius + margin))
+      or other.edges.any(edge => @is_near(edge.from, other.radius + margin))
+      or @edges.any(edge => other.edges.any(theirs => edge.crosses(theirs))))
+}
+
+// Some point of this shape is in the other, or at most `margin` from it.
+pub spec fn Shape.reaches(self, other: Shape, margin: Int) -> Bool {
+  any edge in @edges { other.comes_within(edge.from, @radius + margin) }
+    or any edge in other.edges { @comes_within(edge.from, other.radius + margin) }
+    or any edge in @edges {
+      any theirs in other.edges { geometry.share_a_point(edge, theirs) }
+    }
+}
+
 // No part of the shape's border is inside the rectangle, or less than `clearance` from it.
 pub spec fn Shape.keeps_away(self, rect: Rect, clearance: Int) -> Bool {
   every edge in @edges { geometry.are_apart(edge, rect, @radius + clearance) }

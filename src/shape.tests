@@ -63,3 +63,36 @@ test "a polygon is simple just if a walk around it comes to no point twice" {
 
   expect polygon(corners).is_simple_polygon() == (visited.size == steps * corners.size)
 }
+
+fn meet(a: Shape, b: Shape, margin: Size) -> Bool {
+  expect a.meets(b, margin) == b.meets(a, margin)
+  a.meets(b, margin)
+}
+
+test "shapes meet if one is inside the other, or they cross with no corner near" {
+  expect meet(Shape.of_rect(square(0, 0, 90)), Shape.of_rect(square(40, 40, 10)), 5)
+  expect meet(polygon(horseshoe), polygon([(-50, 50), (150, 50), (150, 60), (-50, 60)]), 5)
+  expect meet(polygon(horseshoe), polygon([(-50, 50), (150, 50)]), 5)
+}
+
+test "shapes meet at exactly the margin, in a straight line" {
+  for (other, distance) in [
+    (Shape.of_rect(square(105, 110, 10)), 25),
+    (Shape.of_rect(square(40, 50, 10)), 10),
+    (polygon([(115, -50), (115, 150)]), 25),
+    (Shape([Point { x: 120, y: 130 }], radius: 25), 25),
+  ] {
+    expect meet(polygon(horseshoe), other, distance)
+    expect not meet(polygon(horseshoe), other, distance - 1)
+  }
+
+  circle = Shape([Point { x: 0, y: 0 }], radius: 10)
+  expect meet(circle, Shape([Point { x: 30, y: 40 }], radius: 15), 25)
+  expect not meet(circle, Shape([Point { x: 30, y: 41 }], radius: 15), 25)
+}
+
+test "the largest shapes are measured exactly" {
+  corner = polygon([(-250_000, -250_000), (250_000, -250_000), (-250_000, 250_000)])
+  expect meet(corner, Shape([Point { x: 88_406, y: 88_406 }], radius: 125_000), 25)
+  expect not meet(corner, Shape([Point { x: 88_406, y: 88_407 }], radius: 125_000), 25)
+}
