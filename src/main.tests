@@ -523,6 +523,27 @@ test "a cross aisle opens both ends of a run, and things that are 25 mm apart me
 
 const small_church = church(7400, 3600, 3300, [:rectangle((3100, 0), (4300, 3600))])
 
+test "an aisle that's 26 mm from the others is refused" with scenarios {
+  var drawn = small_church
+  drawn.aisles.push(:rectangle((4326, 1800), (7400, 2700)))
+  check_refused(drawn, "aisles[1]")
+}
+
+test "a wheelchair space that's 26 mm from an aisle is refused" with scenarios {
+  var drawn = small_church
+  drawn.wheelchair_spaces = [
+    :rectangle((4300, 0), (5200, 1300)),
+    :rectangle((2174, 0), (3074, 1300)),
+  ]
+  check_refused(drawn, "wheelchair_spaces[1]")
+}
+
+test "an exit that meets no aisle is refused" with scenarios {
+  var drawn = small_church
+  drawn.exits.push(Exit { line: ((0, 1000), (0, 2000)) })
+  check_refused(drawn, "exits[1]")
+}
+
 test "a table is refused if it only fits a spacing that's off the steps" with scenarios {
   var drawn = small_church
   drawn.row_spacing.max = 950

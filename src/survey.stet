@@ -2,6 +2,7 @@
 part survey_rules
 
 import json { Json }
+import ./aisles
 import ./design { Allowance, Design, Dimension }
 import ./geometry { Edge, Point, Rect }
 import ./job { Job, Sections, Spacing }
@@ -59,6 +60,7 @@ pub fn parse(source: [u8]) -> Job {
 
   claim if succeeds { result.room.has_sound_doorways() }
   claim if succeeds { result.room.has_no_wheelchair_in_the_way() }
+  claim if succeeds and not result.way_out.is_empty() { aisles.join_everything(result.room) }
 
   survey = json.decode_strict<Survey>(source) catch e {
     fail if e.path.is_empty() { Invalid { message: "{e}" } } else { invalid(e.path, "{e.reason}") }
@@ -73,15 +75,29 @@ pub fn parse(source: [u8]) -> Job {
     fail invalid("sections.max_length", "is too short for even one seat")
   }
 
-  if survey.way_out is some(entries) { check_table(entries, survey.pew, survey.row_spacing) }
+  room = survey.room()
+  if survey.way_out is some(entries) {
+    check_aisles(room)
+    check_table(entries, survey.pew, survey.row_spacing)
+  }
 
   Job {
-    room: survey.room(),
+    room,
     design: survey.pew,
     spacing: survey.row_spacing,
     sections: survey.sections,
     way_out: survey.way_out else [],
   }
+}
+
+fn check_aisles(room: Room) {
+  claim if succeeds { aisles.join_everything(room) }
+
+  at = aisles.first_cut_off(room) else return
+  kind = room.features[at].kind
+  path = "{kind.name}s[{room.features[..at].count(feature => feature.kind == kind)}]"
+  missing = if kind == :aisle { "no exit, itself or through other aisles" } else { "no aisle" }
+  fail invalid(path, "meets {missing}. To meet, they have to come within {aisles.tolerance} mm")
 }
 
 fn check_table(entries: [Entry], pew: Design, spacing: Spacing) {

@@ -264,3 +264,39 @@ test "some entry has to fit a spacing that's tried" {
     == "way_out: no entry fits a spacing that's tried. The widest is 1000 mm, which leaves 500 mm"
       + " of legroom"
 }
+
+// What's said about the chapel with a table, after one edit to it.
+fn way_out_verdict(original: Str, replacement: Str) -> Text {
+  require chapel.contains(original)
+
+  with_table = chapel.replace(`"pew":`, "\"way_out\": {table_of([400])}, \"pew\":")
+  _ = parse(with_table.replace(original, replacement)) catch e { return e.message }
+  "accepted"
+}
+
+const how_near = ". To meet, they have to come within 25 mm"
+
+test "aisles lead out through a chain in any order, but not just by meeting each other" {
+  // These go from the left wall toward the main aisle, which is at 5250.
+  chain = `"aisles": [{"rectangle": [[500, 5000], [3000, 5900]]}, `
+    + `{"circle": {"at": [3500, 5500], "diameter": 1000}}, `
+    + `{"rectangle": [[4025, 5000], [5225, 5900]]},`
+  expect way_out_verdict(`"aisles": [`, chain) == "accepted"
+
+  broken = chain.replace(each("4025", "5225"), "4026")
+  expect way_out_verdict(`"aisles": [`, broken)
+    == "aisles[0]: meets no exit, itself or through other aisles" + how_near
+  expect verdict(`"aisles": [`, broken) == "accepted"
+}
+
+test "an aisle doesn't lead out through a wheelchair space or an obstacle" {
+  beyond = each("[[3000, 2400], [4350, 2900]]", "[[8000, 1000], [9000, 2000]]")
+  expect way_out_verdict(`"aisles": [`, "\"aisles\": [\{\"rectangle\": {beyond}},")
+    == "aisles[0]: meets no exit, itself or through other aisles" + how_near
+}
+
+test "an aisle has to meet a doorway's line, and not just its clearance" {
+  expect way_out_verdict("[[0, 9800], [12000, 11000]]", "[[0, 9800], [11975, 11000]]") == "accepted"
+  expect way_out_verdict("[[0, 9800], [12000, 11000]]", "[[0, 9800], [11974, 11000]]")
+    == "exits[1]: meets no aisle" + how_near
+}
