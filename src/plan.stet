@@ -55,7 +55,7 @@ pub fn make(job: Job) -> Plan? {
     layout.is_most_without_table(plan.pews.sum(pew => pew.seats) + plan.seats_given_up, job)
   }
 
-  // These two hold because of the check below.
+  // These four hold because of the checks below.
   claim if result is some(plan) {
     every pew in plan.pews { job.room_under(plan.entry).allows(pew.footprint) }
   }
@@ -64,10 +64,21 @@ pub fn make(job: Job) -> Plan? {
     are_out_of_each_others_way(plan.pews, job.legroom_under(plan.entry))
   }
 
+  claim if result is some(plan) and plan.entry is some(entry) {
+    are_within_limits(plan.pews, entry, job.room_under(entry))
+  }
+
+  claim if result is some(plan) and plan.entry is some(entry) {
+    every pew in plan.pews { is_not_shut_in(pew.footprint, job.room_under(entry)) }
+  }
+
   proposal = try layout.best(job)
   pews = proposal.pews.map(pew => build(pew, proposal.catalogue, job))
   room = job.room_under(proposal.entry)
   if not stand_clear(pews, room) { panic("the search put a pew where there's no space for it") }
+  if proposal.entry is some(entry) and not have_ways_out(pews, entry, room) {
+    panic("the search kept a seat that has no way out")
+  }
 
   seats_given_up = if proposal.entry is none {
     0
@@ -137,6 +148,40 @@ pub spec fn are_out_of_each_others_way(pews: [Pew], legroom: Int) -> Bool {
   }
 }
 
+// Rule 11 of NOTES.md, for the pews as they finally stand.
+pub spec fn are_within_limits(pews: [Pew], entry: Entry, room: Room) -> Bool {
+  every last in 0..pews.size {
+    every first in 0..=last {
+      if is_run(pews, first, last, room) { is_within_limit(pews, first, last, entry, room) }
+    }
+  }
+}
+
+spec fn is_run(pews: [Pew], first: Int, last: Int, room: Room) -> Bool {
+  not is_joined_to_next(pews, first - 1, room)
+    and every at in first..last { is_joined_to_next(pews, at, room) }
+    and not is_joined_to_next(pews, last, room)
+}
+
+spec fn is_joined_to_next(pews: [Pew], at: Int, room: Room) -> Bool {
+  0 <= at < pews.size - 1 and runs.are_in_one_run(pews[at].footprint, pews[at + 1].footprint, room)
+}
+
+spec fn is_within_limit(pews: [Pew], first: Int, last: Int, entry: Entry, room: Room) -> Bool {
+  if not (0 <= first <= last < pews.size) { return false }
+
+  seats = pews[first..=last].sum(pew => pew.seats)
+  on_left = runs.is_open_on_left(pews[first].footprint, pews[last].footprint, room)
+  on_right = runs.is_open_on_right(pews[first].footprint, pews[last].footprint, room)
+  ((on_left or on_right) and seats <= entry.one_aisle)
+    or (on_left and on_right and seats <= entry.two_aisles)
+}
+
+// However the runs are drawn, whoever sits here can get to an aisle over open floor.
+pub spec fn is_not_shut_in(pew: Rect, room: Room) -> Bool {
+  runs.is_open_on_left(pew, pew, room) or runs.is_open_on_right(pew, pew, room)
+}
+
 pub fn Plan.seats(self) -> Int { @pews.sum(pew => pew.seats) }
 
 pub fn Plan.rows(self) -> List<[Pew]> { @pews.chunks_by(pew => pew.footprint.front) }
@@ -180,4 +225,31 @@ spec fn has_area(rect: Rect) -> Bool { rect.left < rect.right and rect.front < r
 fn follows(pew: Rect, earlier: Rect, legroom: Int) -> Bool {
   is_same_row = pew.front == earlier.front and pew.back == earlier.back
   if is_same_row { earlier.right <= pew.left } else { earlier.back + legroom <= pew.front }
+}
+
+// The search judged each run before it was cut, and this judges what's left.
+fn have_ways_out(pews: [Pew], entry: Entry, room: Room) -> Bool {
+  claim if result { are_within_limits(pews, entry, room) }
+  claim if result {
+    every pew in pews { is_not_shut_in(pew.footprint, room) }
+  }
+
+  var first = 0
+  for last, pew in pews {
+    if runs.open_ends(pew.footprint, pew.footprint, room) == (false, false) { return false }
+    if pews.get(last + 1) is some(next) and runs.are_joined(pew.footprint, next.footprint, room) {
+      continue
+    }
+
+    limit = match runs.open_ends(pews[first].footprint, pew.footprint, room) {
+      (true, true) => entry.two_aisles
+      (true, false) | (false, true) => entry.one_aisle
+      (false, false) => return false
+    }
+
+    if pews[first..=last].sum(member => member.seats) > limit { return false }
+    first = last + 1
+  }
+
+  true
 }

@@ -42,6 +42,22 @@ test "the final check asks for the room's own legroom" {
   expect not stand_clear([pew_at(0, legroom), pew_at(0, 2 * legroom + 499)], room)
 }
 
+fn limits(one_aisle: Int, two_aisles: Int) -> Entry {
+  Entry { legroom: 400, one_aisle, two_aisles }
+}
+
+test "the final check refuses a run that's shut in, or is over its limit" {
+  (left, right) = (block(:aisle, 0, 0, 1000, 5000), block(:aisle, 4000, 0, 5000, 5000))
+  pews = [pew_at(1000, 400), pew_at(2900, 400), pew_at(1000, 1300)]
+  expect have_ways_out(pews, limits(4, 4), hall(5000, 5000, [each(left, right)]))
+  expect not have_ways_out(pews, limits(3, 9), hall(5000, 5000, [each(left, right)]))
+  expect have_ways_out(pews, limits(1, 4), hall(5000, 5000, [left, right]))
+  expect not have_ways_out(pews, limits(3, 3), hall(5000, 5000, [left, right]))
+
+  pillar = block(:pillar, 2200, 0, 2800, 1)
+  expect not have_ways_out(pews, limits(9, 9), hall(5000, 5000, [each(left, right), pillar]))
+}
+
 type Short = Int where 200 <= it <= 600
 type Long = Int where 600 <= it <= 3000
 

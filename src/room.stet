@@ -43,7 +43,7 @@ spec fn is_in_front_of(floor: Rect, pew: Rect, depth: Int) -> Bool {
     and floor.back - floor.front == depth
 }
 
-spec fn Room.leaves_open(self, floor: Rect) -> Bool {
+pub spec fn Room.leaves_open(self, floor: Rect) -> Bool {
   @outline.has_all_of(floor) and @outline.keeps_away(floor, 0) and every feature in @features {
     feature.kind is :aisle | :exit
       or (feature.shape.has_none_of(floor) and feature.shape.keeps_away(floor, 0))

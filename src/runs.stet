@@ -1,5 +1,7 @@
 // Cuts a row down to the seats that have a way out. A run is a line of pews that people leave along
 // the same legroom, and local rules limit its seats by how many of its ends are open to an aisle.
+part runs_rules
+
 import ./design { Design, Dimension, SeatCount }
 import ./geometry { Rect }
 import ./room { Room }
@@ -34,6 +36,8 @@ pub fn cut_row(row: [Pew], entry: Entry, design: Design, room: Room) -> List<Pew
 
 // Whether a pew is in the same run as the next one.
 pub fn are_joined(pew: Rect, next: Rect, room: Room) -> Bool {
+  claim result == are_in_one_run(pew, next, room)
+
   legroom = room.legroom_of(pew)
   next.front == pew.front
     and not room.has_aisle_in(Rect { ..legroom, left: pew.right, right: next.left })
@@ -43,6 +47,9 @@ pub fn are_joined(pew: Rect, next: Rect, room: Room) -> Bool {
 // Whether the run from `first` to `last` is open at its left end, and at its right. Each end's last
 // millimetre of legroom is carried on until it's in an aisle, and then has to be on open floor.
 pub fn open_ends(first: Rect, last: Rect, room: Room) -> (Bool, Bool) {
+  claim if result.0 { is_open_on_left(first, last, room) }
+  claim if result.1 { is_open_on_right(first, last, room) }
+
   legroom = Rect { ..room.legroom_of(first), right: last.right }
   (left, right) = (legroom.left + 1, legroom.right - 1)
   to_left = way_to_aisle(room, length => Rect { ..legroom, left: left - length, right: left })
