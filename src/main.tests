@@ -592,10 +592,16 @@ test "exits with 1 if no pew has a way out, and says so only if some would fit" 
   })
 }
 
-// Gives the command a random survey's text, and passes on what it prints. The command may only give
-// up if the model does.
+// Gives the command a random survey's text, without a `way_out` table and with one.
 fn check_report(seed: u32, check: fn(Sketch, Printout)) {
-  drawn = sketch.draw(seed)
+  check_report_of(
+    if each(false, true) { sketch.draw_with_table(seed) } else { sketch.draw(seed) },
+    check,
+  )
+}
+
+// Passes on what the command prints. It may only give up if the model does.
+fn check_report_of(drawn: Sketch, check: fn(Sketch, Printout)) {
   with_tool(() => {
     run = run_command("-", input: drawn.text())
     if run.exit_code == 1 and model.best(drawn) is none { return }
@@ -604,12 +610,22 @@ fn check_report(seed: u32, check: fn(Sketch, Printout)) {
   })
 }
 
+// The survey, with any greater legroom that the report promises.
+fn as_promised(given: Sketch, printed: Printout) -> Sketch {
+  given.with_legroom(max(printed.way_out?.legroom else 0, given.clearances.legroom))
+}
+
+fn places_of(printed: Printout) -> List<model.Pew> {
+  printed.pews.map(pew => model.Pew { x: pew.x, y: pew.y, seats: pew.seats })
+}
+
 fn footprint(pew: printout.Pew, drawn: Sketch) -> Rect {
   Rect { left: pew.x, right: pew.x + pew.length, front: pew.y, back: pew.y + drawn.pew.depth }
 }
 
 test "the printed pews keep the survey's own clearances and legroom" (seed: u32) with scenarios {
-  check_report(seed, (drawn, printed) => {
+  check_report(seed, (given, printed) => {
+    drawn = as_promised(given, printed)
     floor = drawn.floor()
     places = printed.pews.map(pew => footprint(pew, drawn))
     for place in places {
@@ -700,9 +716,30 @@ test "the printed layout is the one that a plain search finds best" (seed: u32) 
     work = printed.sections.sum(section => section.count + drawn.sections.setup_cost)
     expect model.best(drawn) == model.Layout {
       spacing: printed.spacing,
-      pews: printed.pews.map(pew => model.Pew { x: pew.x, y: pew.y, seats: pew.seats }),
+      pews: places_of(printed),
       effort: (singles, work, sizes.size, sizes[sizes.size - 1] - sizes[0]),
+      limits: printed.way_out.map(way => Entry {
+        legroom: way.legroom,
+        one_aisle: way.one_aisle,
+        two_aisles: way.two_aisles,
+      }),
     }
+  })
+}
+
+test "every printed seat has a way out, within the printed limits" (seed: u32) with scenarios {
+  check_report_of(sketch.draw_with_table(seed), (given, printed) => {
+    limits = printed.way_out else panic("no way out is printed")
+    expect printed.cut_off_pews.is_empty()
+    for run in model.runs_of(places_of(printed), as_promised(given, printed)) {
+      expect run.open_ends != (false, false)
+      expect run.sizes.sum()
+        <= if run.open_ends == (true, true) { limits.two_aisles } else { limits.one_aisle }
+    }
+
+    without = Printout(run_command("-", input: Sketch { ..given, way_out: none }.text()).stdout)
+    expect limits.seats_given_up == without.seats - printed.seats
+    expect limits.seats_given_up >= 0
   })
 }
 
@@ -716,7 +753,8 @@ test "a long warning names every pew, in rows past the ninth too" with scenarios
 }
 
 test "the warning names just the pews with no straight way in" (seed: u32) with scenarios {
-  check_report(seed, (drawn, printed) => {
+  check_report(seed, (given, printed) => {
+    drawn = as_promised(given, printed)
     cut_off = printed.pews.filter(pew => not model.has_way_in(footprint(pew, drawn), drawn))
     expect printed.cut_off_pews == cut_off.map(pew => pew.name)
     expect printed.cut_off_seats == cut_off.sum(pew => pew.seats)

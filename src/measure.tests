@@ -39,6 +39,37 @@ pub fn Floor.allows_wheelchair(self, space: Rect) -> Bool {
     )
 }
 
+// Whether the figures overlap, or come within 25 mm of each other.
+pub fn meet(a: Figure, b: Figure) -> Bool {
+  nearest = min(distance_to(a.corners, b.corners), distance_to(b.corners, a.corners))
+  nearest <= F64(a.radius + b.radius + 25) + 1e-9
+}
+
+// How near the first polygon's corners come to the second polygon, or 0 if their edges cross.
+fn distance_to(border: [Point], corners: [Point]) -> F64 {
+  var nearest = F64.infinity()
+  for at, from in border {
+    to = border[(at + 1) % border.size]
+    nearest = min(nearest, distance_outside(from, corners))
+    for other, start in corners {
+      if cross(from, to, start, corners[(other + 1) % corners.size]) { return 0.0 }
+    }
+  }
+
+  nearest
+}
+
+// Solves for where the two lines cross, and says whether that's on both edges.
+fn cross(from: Point, to: Point, start: Point, end: Point) -> Bool {
+  (ax, ay) = (F64(to.x - from.x), F64(to.y - from.y))
+  (bx, by) = (F64(end.x - start.x), F64(end.y - start.y))
+  (dx, dy) = (F64(start.x - from.x), F64(start.y - from.y))
+  area = ax * by - ay * bx
+  area != 0.0
+    and 0.0 <= (dx * by - dy * bx) / area <= 1.0
+    and 0.0 <= (dx * ay - dy * ax) / area <= 1.0
+}
+
 fn distance_outside(point: Point, corners: [Point]) -> F64 {
   spot = Rect { left: point.x, right: point.x, front: point.y, back: point.y }
   if winds_around(corners, spot) { return 0.0 }

@@ -6,12 +6,15 @@ pub data Printout {
   wheelchair_spaces: Int,
   rows: Int,
   spacing: Int,
+  way_out: WayOut?,
   cut_off_seats: Int,
   cut_off_pews: List<Text>,
   sections: List<Section>,
   other_parts: Map<Text, Int>,
   pews: List<Pew>,
 }
+
+pub data WayOut { legroom: Int, one_aisle: Int, two_aisles: Int, seats_given_up: Int }
 
 // A line of the workshop list.
 pub data Section { count: Int, seats: Int, length: Int, supports: List<Int> }
@@ -41,18 +44,20 @@ pub fn Printout.new(report: Str) -> Printout {
     }
   }
 
-  has_warning = counts.size > 2
+  way_out = read_way_out(counts[2..])
+  warning = counts[if way_out is none { 2 } else { 4 }..]
   Printout {
     seats,
     pew_count,
     wheelchair_spaces,
     rows,
     spacing,
-    cut_off_seats: if has_warning { numbers_in(counts[2])[0] } else { 0 },
-    cut_off_pews: if has_warning {
-      counts[3..].join(" ").words().map(name => "{name}")
-    } else {
+    way_out,
+    cut_off_seats: if warning.is_empty() { 0 } else { numbers_in(warning[0])[0] },
+    cut_off_pews: if warning.is_empty() {
       []
+    } else {
+      warning[1..].join(" ").words().map(name => "{name}")
     },
     sections,
     other_parts,
@@ -63,6 +68,12 @@ pub fn Printout.new(report: Str) -> Printout {
 fn lines_under(heading: Str, report: Str) -> List<Str> {
   (_, some(rest)) = report.cut_text("\n{heading}\n") else panic("a heading is missing")
   rest.cut_text("\n\n").0.lines()
+}
+
+fn read_way_out(lines: [Str]) -> WayOut? {
+  limits = try (try lines.first()).strip_prefix("Way out: ")
+  [legroom, one_aisle, two_aisles] = numbers_in(limits) else panic("no limits")
+  WayOut { legroom, one_aisle, two_aisles, seats_given_up: numbers_in(lines[1])[0] }
 }
 
 fn read_section(line: Str) -> Section {

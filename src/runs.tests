@@ -1,6 +1,9 @@
 import ./fixtures { block, hall, plain_design }
+import ./job { Job }
 import ./model
 import ./room { Feature }
+import ./sketch
+import ./survey
 
 // Each pew's left end and seats, in a row from 1000 to 1500 whose legroom begins at 600.
 fn row(width: Int, features: [Feature], one_aisle: Int, two_aisles: Int) -> List<(Int, Int)> {
@@ -83,5 +86,19 @@ test "every small run is cut as if its seats came off one at a time" {
       expect kept.map(seats => if seats < min_seats { 0 } else { seats })
         == model.cut_run(sizes, ends, limit, limit + 1, min_seats)
     }
+  }
+}
+
+// The best layout seldom has a run of several pews, so this tries the rows that lose too.
+test "every row of a random room is cut as the plain search cuts it" (seed: u32, spare: u8) {
+  drawn = sketch.draw_with_table(seed)
+  Job { room, design, .. } = survey.parse(drawn.text())
+  (one_aisle, two_aisles) = (1 + spare % 8, 1 + spare % 8 + spare / 8 % 8)
+  entry = Entry { legroom: room.legroom, one_aisle, two_aisles }
+  limits = sketch.Entry { legroom: room.legroom, one_aisle, two_aisles }
+  for front in room.outline.bounds.front..room.outline.bounds.back by design.depth / 2 {
+    expect cut_row(rows.fill(room, design, front), entry, design, room)
+        .map(pew => model.Pew { x: pew.footprint.left, y: front, seats: pew.seats })
+      == model.row(drawn, drawn.floor(), limits, front)
   }
 }

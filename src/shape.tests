@@ -1,3 +1,5 @@
+import ./measure { Figure }
+
 fn polygon(corners: [(Int, Int)]) -> Shape { Shape(corners.map(((x, y)) => Point { x, y })) }
 
 fn square(left: Int, front: Int, size: Int) -> Rect {
@@ -95,4 +97,22 @@ test "the largest shapes are measured exactly" {
   corner = polygon([(-250_000, -250_000), (250_000, -250_000), (-250_000, 250_000)])
   expect meet(corner, Shape([Point { x: 88_406, y: 88_406 }], radius: 125_000), 25)
   expect not meet(corner, Shape([Point { x: 88_406, y: 88_407 }], radius: 125_000), 25)
+}
+
+type Near = Int where 0 <= it <= 120
+type Corners = List<(Near, Near)> where 1 <= it.size <= 3
+
+// One corner makes a circle, two a line and three a triangle.
+fn figure(corners: Corners, offset: Int) -> Figure {
+  Figure {
+    corners: corners.map(((x, y)) => Point { x: x + offset, y }),
+    radius: if corners.size == 1 { 10 } else { 0 },
+  }
+}
+
+test "shapes meet just if they measure 25 mm apart or less" (first: Corners, second: Corners) {
+  for offset in -160..=160 {
+    (a, b) = (figure(first, 0), figure(second, offset))
+    expect meet(Shape(a.corners, a.radius), Shape(b.corners, b.radius), 25) == measure.meet(a, b)
+  }
 }

@@ -45,6 +45,10 @@ pub fn Sketch.doorways(self) -> List<Area> {
   @exits.map(exit => Area.polygon([exit.line.0, exit.line.1]))
 }
 
+pub fn Sketch.with_legroom(self, legroom: Int) -> Sketch {
+  Sketch { ..self, clearances: Clearances { ..@clearances, legroom } }
+}
+
 pub fn Sketch.floor(self) -> Floor {
   Floor {
     outline: Area.polygon(@outline).figure(),
@@ -131,6 +135,57 @@ pub fn draw(seed: u32) -> Sketch {
   }
 
   sketch
+}
+
+// The same room with a `way_out` table, and with more aisles and pillars. Each aisle has a doorway
+// of its own, and any wheelchair space is beside one.
+pub fn draw_with_table(seed: u32) -> Sketch {
+  var sketch = Sketch { ..draw(seed), exits: [], wheelchair_spaces: [] }, pen = Pen(seed)
+  pen.rng = random.new(~seed)
+
+  (left, right) = (pen.near(700, 500, 500), pen.near(6300, 500, 500))
+  (across, width) = (pen.near(1000, 3000, 1000), pen.length(300, 1000))
+  extras: List<Area> = [
+    :rectangle(left, (left.0 + width, left.1 + pen.length(3000, 6000))),
+    :rectangle(right, (right.0 + width, right.1 + pen.length(3000, 6000))),
+    :rectangle(across, (across.0 + pen.length(3000, 8000), across.1 + width)),
+  ]
+
+  for aisle in replace(edit sketch.aisles, []) + extras.filter(_ => pen.rng.chance(0.6)) {
+    for corner in aisle.figure().corners {
+      // With this corner inside the room, neither the aisle nor its doorway is refused as outside.
+      (x, y) = (corner.x, corner.y)
+      around = Rect { left: x - 1, right: x + 200, front: y - 1, back: y + 1 }
+      if not measure.keeps_away(around, sketch.floor().outline, 0, inside: true) { continue }
+
+      sketch.aisles.push(aisle)
+      sketch.exits.push(Exit { line: ((x, y), (x + 200, y)) })
+      break
+    }
+  }
+
+  sketch.clearances.exit = pen.length(200, 500)
+  sketch.pillars += List.filled_by(pen.rng.below(4), _ => pen.area(200))
+  for corner in sketch.aisles.flat_map(aisle => aisle.figure().corners) {
+    space = Rect { left: corner.x, right: corner.x + 900, front: corner.y, back: corner.y + 1400 }
+    if pen.rng.chance(0.3) and sketch.floor().allows_wheelchair(space) {
+      sketch.wheelchair_spaces.push(
+        :rectangle((space.left, space.front), (space.right, space.back))
+      )
+    }
+  }
+
+  // The first entry fits the tightest spacing, and the others may not fit any.
+  var legrooms = Set.of([sketch.row_spacing.min - sketch.pew.depth])
+  for _ in 0..pen.rng.below(4) { legrooms.add(pen.length(200, 1000)) }
+
+  var entries = legrooms.map(legroom => {
+    one_aisle = 1 + pen.rng.below(8)
+    Entry { legroom, one_aisle, two_aisles: one_aisle + pen.rng.below(6) }
+  })
+
+  pen.rng.shuffle(edit entries)
+  Sketch { ..sketch, way_out: some(entries) }
 }
 
 // Some rooms are drawn larger than life, so that a limit on any length would show. Half are drawn

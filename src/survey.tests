@@ -1,4 +1,5 @@
 import random
+import ./model
 import ./sketch { Sketch }
 
 const chapel: Str = embed "../examples/chapel.json"
@@ -299,4 +300,16 @@ test "an aisle has to meet a doorway's line, and not just its clearance" {
   expect way_out_verdict("[[0, 9800], [12000, 11000]]", "[[0, 9800], [11975, 11000]]") == "accepted"
   expect way_out_verdict("[[0, 9800], [12000, 11000]]", "[[0, 9800], [11974, 11000]]")
     == "exits[1]: meets no aisle" + how_near
+}
+
+test "with a table, a survey is refused just if something measures as cut off" (seed: u32) {
+  var drawn = sketch.draw_with_table(seed), rng = random.new(seed)
+  expect refused_item(drawn) is none
+
+  // Some aisles now have to lead out through others, and then some doorways lose their aisles.
+  drawn.exits.retain(_ => rng.chance(0.6))
+  expect refused_item(drawn) == model.first_cut_off(drawn)
+
+  drawn.aisles.retain(_ => rng.chance(0.7))
+  expect refused_item(drawn) == model.first_cut_off(drawn)
 }
