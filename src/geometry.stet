@@ -182,6 +182,7 @@ pub fn Edge.meets(self, other: Edge) -> Bool {
 pub fn Edge.crosses(self, other: Edge) -> Bool {
   claim if result { share_a_point(self, other) }
 
+  proof opposite_sides_cross(self, other)
   @side_of(other.from) * @side_of(other.to) < 0 and other.side_of(@from) * other.side_of(@to) < 0
 }
 

@@ -39,7 +39,7 @@ pub fn Job.legroom_under(self, entry: Entry?) -> Size {
 }
 
 pub fn Job.room_under(self, entry: Entry?) -> Room {
-  claim result == Room { ..@room, legroom: @legroom_under(entry) }
+  claim identical(result, Room { ..@room, legroom: @legroom_under(entry) })
 
   Room { ..@room, legroom: @legroom_under(entry) }
 }

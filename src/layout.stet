@@ -29,7 +29,10 @@ pub fn best(job: Job) -> Layout? {
   if job.way_out.is_empty() { return best_under(job, none) }
 
   var winner: Layout? = none
-  for entry in job.way_out {
+  for at, entry in job.way_out {
+    invariant if winner is some(layout) { job.may_use(layout.entry) and layout.is_on_its_grid(job) }
+    invariant every tried in job.way_out[..at] { is_best_under(winner, job, tried) }
+
     layout = best_under(job, entry) else continue
     if winner is some(other) and other.rank(job) <= layout.rank(job) { continue }
     winner = layout

@@ -65,11 +65,11 @@ pub fn make(job: Job) -> Plan? {
   }
 
   claim if result is some(plan) and plan.entry is some(entry) {
-    are_within_limits(plan.pews, entry, job.room_under(entry))
+    are_within_limits(plan.pews, entry, job.room_under(plan.entry))
   }
 
-  claim if result is some(plan) and plan.entry is some(entry) {
-    every pew in plan.pews { is_not_shut_in(pew.footprint, job.room_under(entry)) }
+  claim if result is some(plan) and plan.entry is not none {
+    every pew in plan.pews { is_not_shut_in(pew.footprint, job.room_under(plan.entry)) }
   }
 
   proposal = try layout.best(job)
@@ -203,6 +203,14 @@ fn build(pew: rows.Pew, catalogue: Catalogue, job: Job) -> Pew {
 }
 
 fn stand_clear(pews: [Pew], room: Room) -> Bool {
+  claim if result {
+    every pew in pews { room.allows(pew.footprint) }
+  }
+
+  claim if result and every pew in pews { has_area(pew.footprint) } {
+    are_out_of_each_others_way(pews, room.legroom)
+  }
+
   for at, pew in pews {
     invariant if every other in pews { has_area(other.footprint) } {
       every later in 0..at {
@@ -236,6 +244,14 @@ fn have_ways_out(pews: [Pew], entry: Entry, room: Room) -> Bool {
 
   var first = 0
   for last, pew in pews {
+    invariant 0 <= first <= last and not is_joined_to_next(pews, first - 1, room)
+    invariant every at in first..last { is_joined_to_next(pews, at, room) }
+    invariant every end in 0..last {
+      every start in 0..=end {
+        if is_run(pews, start, end, room) { is_within_limit(pews, start, end, entry, room) }
+      }
+    }
+
     if runs.open_ends(pew.footprint, pew.footprint, room) == (false, false) { return false }
     if pews.get(last + 1) is some(next) and runs.are_joined(pew.footprint, next.footprint, room) {
       continue

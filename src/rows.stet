@@ -105,6 +105,8 @@ fn cut_by(edge: Edge, strip: Rect, distance: Int) -> Rect? {
 
 // Bisects for the greatest length that fits, or 0 if none does.
 pub fn longest(too_long: Int, fits: fn(Int) -> Bool) -> Int {
+  claim result >= 0
+
   var low = 0, high = too_long
   while high - low > 1 {
     middle = (low + high) / 2

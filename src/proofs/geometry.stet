@@ -145,3 +145,33 @@ pub proof fn point_stays_outside(edge: Edge, rect: Rect, distance: Int, parts: I
 
   prove not (pair.lies_on(rect) and pair.meets_inside(edge, rect))
 }
+
+// Cramer's rule gives the crossing, from how far each end is to the side of the other edge.
+proof fn opposite_sides_cross(a: Edge, b: Edge) {
+  claim if straddles(a, b) and straddles(b, a) { share_a_point(a, b) }
+
+  if straddles(a, b) and straddles(b, a) {
+    (first, second) = (sideways(b, a.from), -sideways(a, b.from))
+    parts = first - sideways(b, a.to)
+    prove parts == second + sideways(a, b.to)
+    prove parts * (b.from.x - a.from.x)
+      == first * (a.to.x - a.from.x) - second * (b.to.x - b.from.x)
+    prove parts * (b.from.y - a.from.y)
+      == first * (a.to.y - a.from.y) - second * (b.to.y - b.from.y)
+    if parts > 0 {
+      prove Crossing { parts, first, second }.is_of(a, b)
+    } else {
+      prove Crossing { parts: -parts, first: -first, second: -second }.is_of(a, b)
+    }
+  }
+}
+
+spec fn straddles(edge: Edge, other: Edge) -> Bool {
+  (from, to) = (sideways(other, edge.from), sideways(other, edge.to))
+  from < 0 < to or to < 0 < from
+}
+
+spec fn sideways(edge: Edge, point: Point) -> Int {
+  (edge.to.x - edge.from.x) * (point.y - edge.from.y)
+    - (edge.to.y - edge.from.y) * (point.x - edge.from.x)
+}

@@ -64,3 +64,10 @@ proof fn next_steps_skip_nothing(spacing: Int, offset: Int, job: Job) {
     }
   }
 }
+
+// No grid under this entry has more seats than the layout, or as many with fewer singles.
+spec fn is_best_under(winner: Layout?, job: Job, entry: Entry?) -> Bool {
+  layout = winner else return no_grid_has_more(0, job, entry)
+  no_grid_has_more(seats_in(layout.pews), job, entry)
+    and no_grid_needs_fewer(singles_for(layout.pews, job), seats_in(layout.pews), job, entry)
+}
