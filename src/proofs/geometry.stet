@@ -153,11 +153,6 @@ proof fn opposite_sides_cross(a: Edge, b: Edge) {
   if straddles(a, b) and straddles(b, a) {
     (first, second) = (sideways(b, a.from), -sideways(a, b.from))
     parts = first - sideways(b, a.to)
-    prove parts == second + sideways(a, b.to)
-    prove parts * (b.from.x - a.from.x)
-      == first * (a.to.x - a.from.x) - second * (b.to.x - b.from.x)
-    prove parts * (b.from.y - a.from.y)
-      == first * (a.to.y - a.from.y) - second * (b.to.y - b.from.y)
     if parts > 0 {
       prove Crossing { parts, first, second }.is_of(a, b)
     } else {

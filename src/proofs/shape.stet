@@ -147,7 +147,7 @@ proof fn step_across(edge: Edge, rect: Rect, distance: Int, a: Spot, b: Spot) {
 
     // With that denominator, both spots are still inside the rectangle.
     prove y == rise * a.y
-    stays_inside(a, rect, rise)
+    stays_inside(a, rect, rise)  // the first spot
     stays_inside(b, rect, rise)
     geometry.point_stays_outside(edge, rect, distance, parts, along)
 
@@ -206,7 +206,7 @@ proof fn step_along(edge: Edge, rect: Rect, distance: Int, a: Spot, b: Spot) {
 
     // That point is in line with the spots, which are both still inside the rectangle.
     prove x == run * a.x
-    stays_inside(a, rect, run)
+    stays_inside(a, rect, run)  // the first spot
     stays_inside(b, rect, run)
     geometry.point_stays_outside(edge, rect, distance, parts, along)
 
