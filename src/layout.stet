@@ -76,9 +76,8 @@ fn best_under(job: Job, entry: Entry?) -> Layout? {
 pub fn seats_without_table(job: Job) -> Int {
   claim is_most_without_table(result, job)
 
-  var cache = RowCache(job, none)
-  grid = fullest_grids(job, none, edit cache).first() else return 0
-  cache.count_seats(job, grid)
+  layout = best_under(job, none) else return 0
+  layout.pews.sum(pew => pew.seats)
 }
 
 pub spec fn is_most_without_table(seats: Int, job: Job) -> Bool {
