@@ -18,8 +18,8 @@
 8. No plan is printed for a survey with a doorway that's under 200 mm wide, or has an end more than
    25 mm outside the room.
 9. No wheelchair space that's counted is in an aisle or an exit's clearance.
-10. No plan with as many seats, on the spacings and offsets tried, needs fewer one-seat sections. With
-    `way_out`, that's over all its entries, and after the cuts.
+10. No plan with as many seats, on the spacings and offsets tried, needs fewer one-seat sections.
+    With `way_out`, that's over all its entries, and after the cuts.
 
 With `way_out`:
 

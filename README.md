@@ -57,8 +57,9 @@ Make  Part
   22  right end
 ```
 
-Pass `-` to read standard input. The exit code is 1 if no pew fits, 2 if the survey can't be read
-or is wrong, and 3 if the output was lost. A closed pipe, as after `| head`, ends it with 141.
+Pass `-` to read standard input. The exit code is 1 if no pew fits or none has a way out, 2 if the
+survey can't be read or is wrong, and 3 if the output was lost. A closed pipe, as after `| head`,
+ends it with 141.
 
 ## The survey
 
@@ -76,35 +77,86 @@ A point is `[x, y]`, with x to the right and y toward the back. Rows run along x
 | `pew` | `seat_width`, `depth`, each end's `end_width`, the `max_span` between supports, and the `min_seats` in a pew (default 2) |
 | `row_spacing` | The `min` and `max` from one row's front to the next, and the `step` between the spacings and offsets to try (default 10) |
 | `sections` | The delivery limit, `max_length`, and a `setup_cost` (default 10): another size is used only if it's needed, avoids a one-seat section, or saves more than that many sections |
+| `way_out` | An optional table of the seats that a run may have, by its legroom. See [The way out](#the-way-out) |
 
 An area is `{"rectangle": [corner, opposite corner]}`, `{"circle": {"at": point, "diameter": 600}}`
 or `{"polygon": [point, point, point, …]}`.
 
-Draw an aisle to every exit and wheelchair space. Nothing else keeps a way to them clear.
+Draw an aisle to every exit and wheelchair space. Nothing else keeps a way to them clear, and it's
+only checked with `way_out`.
 
 The layout with the most seats wins. Next comes the fewest one-seat sections in the whole plan,
 whatever `setup_cost` is. Then the one that's least work to make wins, counting one for each section
 and `setup_cost` for each different size. One seat counts among the three sizes, and in a longer pew
 a one-seat section comes last.
 
+## The way out
+
+Local rules limit the seats that share a way to an aisle, and allow more where there's more legroom.
+To count only seats that keep those rules, add their table to the survey:
+
+```json
+"way_out": [{"legroom": 350, "one_aisle": 9, "two_aisles": 18},
+            {"legroom": 400, "one_aisle": 11, "two_aisles": 22}]
+```
+
+It has 1 to 12 entries, in any order, no two with the same legroom. Legroom is 200 to 20,000 mm. The
+counts are 1 to 10,000, and `two_aisles` is at least `one_aisle`.
+
+One entry governs the whole plan. Every pew has its legroom, or the `legroom` clearance if that's
+greater. Each entry is tried on the usual spacings and offsets, apart from spacings that are too
+tight for it, so twelve entries take over twelve times as long. Layouts rank as above, by what's
+left after the cuts below. If all else ties, the entry with more legroom wins.
+
+Neighbouring pews form one *run* unless an aisle or a blockage lies between their legrooms. A
+blockage is a wall, pillar, obstacle or wheelchair space. A run's end is *open* if the legroom there
+overlaps an aisle, or does when it's carried straight on along the row, before any blockage.
+
+| Open ends | What the run keeps |
+|-|-|
+| None | Nothing |
+| One | At most `one_aisle` seats. They come off the pew that's farthest from that end |
+| Two | At most `two_aisles` seats. Each comes off the pew that's then longest, the leftmost if equal |
+
+A pew that falls below `min_seats` goes altogether. Runs are judged once, before any cut, and the
+report shows only what's left. It gains two lines, which for the chapel with that table are:
+
+    Way out: 400 mm legroom, at most 11 seats to one aisle or 22 between two
+    21 seats given up for the way out
+
+The second is how many more seats the same survey has without `way_out`.
+
+Two things *meet* if they overlap, or are at most 25 mm apart in a straight line. With `way_out`, a
+survey is refused if an aisle meets no doorway's line, itself or through a chain of aisles that
+meet, if an exit or a wheelchair space meets no aisle, or if no entry fits any spacing that's tried.
+
+**Aisles are taken as drawn.** Their widths, their junctions and anything standing in them are the
+estimator's to judge.
+
 ## What's proved, checked and tested
 
 **Proved,** for every survey that's accepted and every plan that's made:
-- The room has the survey's own outline, features, clearances and legroom, and the pew, spacing and
-  section numbers are kept as given. No circle is made smaller. This begins at the decoded JSON.
+- The room has the survey's own outline, features, clearances and legroom, and the pew, spacing,
+  section and `way_out` numbers are kept as given. No circle is made smaller. This begins at the
+  decoded JSON.
 - Every doorway is at least 200 mm wide, and each end is in the room or within 25 mm of its outline.
 - No wheelchair space is in an aisle or an exit's clearance.
+- With `way_out`, every aisle is joined to an exit by aisles that meet, and every exit and
+  wheelchair space meets an aisle.
 - A pew's length is exactly its counted whole seats and its two ends.
 - A pew's sections add up to its seats. Each is a whole number of seats and fits the delivery limit,
   and the plan has at most three sizes.
 - Every joint has a support, and no stretch longer than `max_span` goes without one.
 - The tally of sections, supports and ends is exact for the pews that it's given. The supports that
   it lists for a section are those that each pew has under that section.
-- No spacing and offset on the steps has more seats, and there's a plan if any has a seat. This
-  takes each row's seats as trimming finds them. That trimming finds them all is only tested.
-- No sections that fit the delivery limit could make a pew with fewer of one seat, and no spacing
-  and offset on the steps has as many seats and needs fewer. This too takes the pews as trimming
-  finds them.
+- No spacing and offset on the steps has more seats, under any `way_out` entry that fits it, and
+  there's a plan if any has a seat. This takes each row's seats as trimming and the cuts leave them.
+  That trimming finds them all, and that the cuts take no more than they should, is only tested.
+- No sections that fit the delivery limit could make a pew with fewer of one seat, and no entry,
+  spacing and offset has as many seats and needs fewer. This too takes the pews as trimming and the
+  cuts leave them.
+- A plan with `way_out` is governed by one of its entries. Its seats and those given up add up to
+  the most that trimming finds on any spacing and offset without the table.
 
 **Checked on every run,** before anything is printed: each pew is inside the room, is clear of every
 aisle, exit, wheelchair space and clearance, and has its legroom, with no wall, pillar, obstacle,
@@ -112,16 +164,23 @@ wheelchair space or other pew in it. No two pews overlap. It's proved that a pla
 check keeps those rules, at every point of every pew. That the search's plans always pass is only
 tested. If one didn't, the command would stop with a panic and print no plan.
 
+With `way_out`, that legroom is at least the entry's, and what's left after the cuts is checked too.
+Each run has an open end and is within the entry's limit for its open ends, and each pew has open
+floor all the way to an aisle. It's proved that a plan which passes keeps those rules, but the proof
+takes two measurements from the program, which are only tested: whether an aisle is in a stretch of
+legroom, and that a blockage which parts two runs is really there.
+
 **Only tested:**
 - That a valid survey is accepted, that one that's wrong in any other way is refused, and the
   defaults.
-- Trimming a row, and where a pew stands in its gap.
+- Trimming a row, which seats come off a run, and where a pew stands in its gap.
 - That the search always finds sizes, that no others are less work, how ties are broken, and the
   order of a pew's sections.
 - The warning about the way in, the printed text and drawing, and the exit codes.
 
-The broadest tests give the command random surveys as text, and read its report back. They measure
-the printed pews against the survey's own numbers, build them from the printed workshop list, and
-compare them with a slow search that has its own geometry. Those rooms have six walls, at most ten
-features and coarse steps. Their drawings are measured too, and trimming is also tried in rooms of
-up to sixteen walls. Two scripts in test/ try a cathedral and the largest room, at 1 mm steps.
+The broadest tests give the command random surveys as text, with and without `way_out`, and read its
+report back. They measure the printed pews against the survey's own numbers, build them from the
+printed workshop list, and compare them with a slow search that has its own geometry. Those rooms
+have six walls, coarse steps and at most ten features, or about twenty with a table. The drawings of
+those without one are measured too, and trimming is also tried in rooms of up to sixteen walls.
+Scripts in test/ try a cathedral, the largest room and the largest table, at 1 mm steps.

@@ -65,6 +65,15 @@ test "the chapel's report begins as README.md shows" with scenarios {
   })
 }
 
+test "the chapel's way out is as README.md shows" with scenarios {
+  entries = (readme.cut_text("```json\n").1 else panic("no table")).cut_text("```").0
+  with_tool(() => {
+    report = run_command("-", input: chapel.replace(`"pew":`, "{entries}, \"pew\":")).stdout
+    lines = report.lines().filter(line => line.contains("ay out"))
+    expect lines.size == 2 and lines.all(line => readme.contains("    {line}\n"))
+  })
+}
+
 test "names the pews that a pillar or a wheelchair cuts off from the aisle" with scenarios {
   with_tool(() => {
     expect run_command("-", input: chapel).stdout.contains("""
