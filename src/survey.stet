@@ -109,10 +109,8 @@ fn check_table(entries: [Entry], pew: Design, spacing: Spacing) {
 
   widest = spacing.max - (spacing.max - spacing.min) % spacing.step
   if entries.all(entry => pew.depth + entry.legroom > widest) {
-    fail invalid(
-      "way_out",
-      "no entry fits a spacing that's tried. The widest is {widest} mm, which leaves {widest - pew.depth} mm of legroom",
-    )
+    most = "The widest is {widest} mm, which leaves {widest - pew.depth} mm of legroom"
+    fail invalid("way_out", "no entry fits a spacing that's tried. {most}")
   }
 }
 

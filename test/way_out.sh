@@ -28,7 +28,7 @@ done
 }
 END
 
-# The 498 m in front of the exit's clearance take 493 rows of 36 at 1010 mm, or 553 full ones at 900.
+# The 498 m in front of the exit's clearance take 493 rows of 36, or 553 full ones with no table.
 grep -qx '17,748 seats in 493 pews, and 0 wheelchair spaces' report
 grep -qx 'Way out: 510 mm legroom, at most 18 seats to one aisle or 36 between two' report
 grep -qx '1,358,669 seats given up for the way out' report
