@@ -1,20 +1,20 @@
 # Notes
 
 ## Open questions about the spec
-- Is a run's end open if an aisle overlaps the end pew's legroom, but not at the very end? "Only the
-  ends count" is read as no, so the aisle has to be in the last millimetre or beyond it. That's the
-  reading that counts fewer seats.
-- Does a pew go as soon as it falls below `min_seats`, or after all the cuts? It's read as at once,
-  so its other seats count toward the cut. Three pews of 2 with a limit of 4 keep two, and not one.
+- Does `overlength` count toward the delivery limit? The ticket doesn't say. It's read as yes, since
+  a section is cut in the church, after it has come through the door. So an overlength can bring
+  shorter sections, and a survey is refused if one seat and the overlength are over the limit.
 
 ## Rules that must always hold
 1. No pew stands outside the room, or in an aisle, an exit or a required clearance.
 2. A wheelchair space is never given up for seats.
 3. Every pew has its legroom, with no wall, pillar or other pew in it.
 4. Every seat that's counted is a whole seat, within one pew.
-5. Every section fits the delivery length limit, and a pew's sections add up to that pew.
+5. Every section fits the delivery length limit as it's made, with its `overlength`. As cut, a pew's
+   sections add up to that pew.
 6. Every joint has a support under it.
-7. The workshop list has exactly the parts for the pews on the plan.
+7. The workshop list has exactly the parts for the pews on the plan. Every section on it is made
+   exactly `overlength` longer than it's fitted.
 8. No plan is printed for a survey with a doorway that's under 200 mm wide, or has an end more than
    25 mm outside the room.
 9. No wheelchair space that's counted is in an aisle or an exit's clearance.
@@ -34,6 +34,9 @@ With `way_out`:
   off. A warning names it, with its seats. A wheelchair space blocks a path too.
 - A path is as deep as the legroom, so a blockage in any part of that depth ends it. An aisle that
   only touches the legroom isn't in it.
+- A run's end is open only if the aisle is at the very end of its legroom or beyond it.
+- A pew goes as soon as it falls below `min_seats`, and its other seats count toward the cut. Three
+  pews of 2 with a limit of 4 keep two, and not one.
 - All rows are straight, face one way, and share one spacing and offset, across any aisle. A
   transept needs a survey of its own.
 - Ends and supports are fitted on site, so they're outside the delivery limit.
@@ -51,7 +54,8 @@ With `way_out`:
 - A circle's odd diameter is rounded up.
 - A survey is refused if it has an unknown field, a polygon that crosses itself, a feature whose
   bounding box and clearance are wholly outside the room, a wheelchair space that isn't on open
-  floor, a spacing under the depth plus the legroom, or a delivery limit under one seat.
+  floor, a spacing under the depth plus the legroom, or a delivery limit under one seat plus the
+  `overlength`.
 - A `way_out` that's empty or null is refused, and isn't taken as no table.
 - Coordinates are within 250 m of 0, and the pew's measurements, clearances, spacings and delivery
   limit are at most 20 m. Seat width, depth, span, legroom and exit clearance are at least 200 mm,
