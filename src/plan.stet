@@ -12,7 +12,7 @@ import ./supports
 pub data Pew {
   footprint: Rect,
   seats: Int,
-  sections: List<Int>,  // their lengths, from the left
+  sections: List<Int>,  // their lengths as cut, from the left
   supports: List<Int>,  // their distances from the left end of the bench
 }
 
@@ -95,11 +95,16 @@ pub spec fn can_be_built(pew: Pew, job: Job) -> Bool {
     and pew.footprint.back - pew.footprint.front == job.design.depth
     and pew.seats >= job.design.min_seats
     and pew.sections.sum() == bench
-    and every length in pew.sections { 0 < length <= job.sections.max_length }
+    and every length in pew.sections { can_be_delivered(length, job) }
     and every length in pew.sections { length % job.design.seat_width == 0 }
     and supports.holds_every_joint(pew.supports, pew.sections)
     and supports.limits_spans(pew.supports, bench, job.design.max_span)
     and pew.supports == supports.assembled(pew.sections, job.design.max_span)
+}
+
+// A section that will be cut to this length fits through the door before it's cut.
+spec fn can_be_delivered(length: Int, job: Job) -> Bool {
+  length > 0 and length + job.sections.overlength <= job.sections.max_length
 }
 
 // No sections that fit the delivery limit can make this pew with fewer of one seat.
@@ -111,7 +116,7 @@ pub spec fn has_fewest_singles(pew: Pew, job: Job) -> Bool {
 
 spec fn is_division(sizes: [Int], seats: Int, job: Job) -> Bool {
   sizes.sum() == seats
-    and every size in sizes { 0 < size * job.design.seat_width <= job.sections.max_length }
+    and every size in sizes { can_be_delivered(size * job.design.seat_width, job) }
 }
 
 spec fn singles_in(pew: Pew, job: Job) -> Int {

@@ -21,6 +21,19 @@ test "a section may be exactly as long as the delivery limit" {
   expect (make(job) else panic("no pew fits")).pews[0].sections == sections
 }
 
+test "a section has to fit the delivery limit before its overlength is cut off" {
+  (max_length, sections): (Int, List<Int>) = each(
+    (2040, [2000]),
+    (2039, [1000, 1000]),
+    (1040, [1000, 1000]),
+    (1039, [500, 500, 500, 500]),
+    (540, [500, 500, 500, 500]),
+  )
+
+  job = Job { ..plain_job(hall(2100, 900)), sections: Sections { max_length, overlength: 40 } }
+  expect (make(job) else panic("no pew fits")).pews[0].sections == sections
+}
+
 fn pew_at(left: Int, front: Int) -> Pew {
   footprint = Rect { left, right: left + 1100, front, back: front + 500 }
   Pew { footprint, seats: 2, sections: [1000], supports: [] }

@@ -71,8 +71,9 @@ pub fn parse(source: [u8]) -> Job {
     fail invalid("row_spacing.min", "must be at least {tightest}, the pew's depth and its legroom")
   }
 
-  if survey.sections.max_length < survey.pew.seat_width {
-    fail invalid("sections.max_length", "is too short for even one seat")
+  if survey.sections.max_length < survey.pew.seat_width + survey.sections.overlength {
+    extra = if survey.sections.overlength > 0 { ", once sections.overlength is added" } else { "" }
+    fail invalid("sections.max_length", "is too short for even one seat{extra}")
   }
 
   room = survey.room()

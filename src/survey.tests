@@ -69,6 +69,7 @@ test "each clearance is read as it's given, up to the largest" (
 test "the optional numbers have the defaults that README.md gives" {
   job = parse(chapel)
   expect (job.design.min_seats, job.spacing.step, job.sections.setup_cost) == (2, 10, 10)
+  expect job.sections.overlength == 0
 }
 
 test "a circle's odd diameter is rounded up" {
@@ -220,6 +221,25 @@ test "a length is refused just outside its limits" {
   name = field.cut('.').1 else panic("not a path")
   expect verdict("\"{name}\": {given}", "\"{name}\": {each(least - 1, 20_001)}")
     == "{field}: must be {least} to 20000"
+}
+
+// What's said about the chapel with these `sections`. Its seats are 500 mm wide.
+fn sections_verdict(overlength: Str, max_length: Int = 2400) -> Text {
+  verdict("2400", "{max_length}, \"overlength\": {overlength}")
+}
+
+test "an overlength is a whole number from 0 to 300" {
+  expect sections_verdict(each("0", "300")) == "accepted"
+  expect sections_verdict(each("-1", "301")) == "sections.overlength: must be 0 to 300"
+  expect sections_verdict(each("12.5", `"40"`, "null", "true", "1e30"))
+    .starts_with("sections.overlength: ")
+}
+
+test "the delivery limit has to take one seat and its overlength" {
+  expect sections_verdict("0", max_length: 500) == "accepted"
+  expect sections_verdict("40", max_length: 540) == "accepted"
+  expect sections_verdict("40", max_length: 539)
+    == "sections.max_length: is too short for even one seat, once sections.overlength is added"
 }
 
 test "a coordinate may be 250 m from 0, and no more" {
