@@ -124,9 +124,11 @@ const nave = Sketch {
   sections: sketch.Sections { max_length: 2500, setup_cost: 10 },
 }
 
-fn check_refused(drawn: Sketch, item: Str) {
+fn check_refused(drawn: Sketch, item: Str) { check_text_refused(drawn.text(), item) }
+
+fn check_text_refused(source: Str, item: Str) {
   with_tool(() => {
-    run = run_command("-", input: drawn.text())
+    run = run_command("-", input: source)
     expect (run.exit_code, run.stdout) == (2, "")
     expect run.stderr.starts_with("pews: {item}: ")
   })
@@ -598,6 +600,193 @@ test "exits with 1 if no pew has a way out, and says so only if some would fit" 
       exit_code: 1,
       stderr: "pews: no pew fits in this room. Are its lengths in millimetres?\n",
     }
+  })
+}
+
+fn church_with_overlength(overlength: Int) -> Sketch {
+  var drawn = church(7400, 4000, 3700, [:rectangle((3600, 0), (4800, 4000))])
+  drawn.exits = [Exit { line: ((3700, 4000), (4700, 4000)) }]
+  drawn.pew.max_span = 1200
+  drawn.sections = sketch.Sections { max_length: 1900, setup_cost: 10, overlength }
+  drawn.way_out = none
+  drawn
+}
+
+const report_with_overlength = """
+  FLOOR PLAN
+  The front is at the top. A character is about 176 mm wide and 450 mm deep.
+
+  ###########################################
+  #[====|=======|=====].......[=======|====]#
+  #                    .......              #
+  #[====|=======|=====].......[=======|====]#
+  #                    .......              #
+  #[====|=======|=====].......[=======|====]#
+  #                    .......              #
+  #[====|=======|=====].......[=======|====]#
+  #                    .......              #
+  #####################EEEEEEE###############
+
+  [==|==] pew, with a joint   . aisle   W wheelchair space   E exit
+  O pillar   X obstacle   # wall
+
+  SEAT COUNT
+  48 seats in 8 pews, and 0 wheelchair spaces
+  4 rows at a spacing of 900 mm
+
+  WORKSHOP LIST
+  Make  Part
+     8  3-seat section, 1540 mm long, cut to 1500 on site, supported at 750
+    12  2-seat section, 1040 mm long, cut to 1000 on site
+    20  support
+     8  left end
+     8  right end
+
+  PEWS
+  x and y are the front left corner. Supports are measured from inside the left end.
+  Pew     x     y  Length  Seats  Sections            Supports at
+  1.1     0   400    3600      7  1000 + 1500 + 1000  1000, 1750, 2500
+  1.2  4800   400    2600      5  1500 + 1000         750, 1500
+  2.1     0  1300    3600      7  1000 + 1500 + 1000  1000, 1750, 2500
+  2.2  4800  1300    2600      5  1500 + 1000         750, 1500
+  3.1     0  2200    3600      7  1000 + 1500 + 1000  1000, 1750, 2500
+  3.2  4800  2200    2600      5  1500 + 1000         750, 1500
+  4.1     0  3100    3600      7  1000 + 1500 + 1000  1000, 1750, 2500
+  4.2  4800  3100    2600      5  1500 + 1000         750, 1500
+
+  """
+
+test "the workshop list gives the length to make, and the length to cut to" with scenarios {
+  check_prints(church_with_overlength(40), report_with_overlength)
+}
+
+test "with an overlength of 0, nothing is cut on site" with scenarios {
+  report = report_with_overlength
+    .replace("1540 mm long, cut to 1500 on site", "1500 mm long")
+    .replace("1040 mm long, cut to 1000 on site", "1000 mm long")
+  check_prints(church_with_overlength(0), report)
+}
+
+test "an overlength that's out of range or isn't whole is refused" with scenarios {
+  source = church_with_overlength(299).text().replace("299", each("-1", "301", "12.5"))
+  check_text_refused(source, "sections.overlength")
+}
+
+test "a section that's a whole pew is made long too" with scenarios {
+  var drawn = church(3400, 3000, 700, [:rectangle((600, 0), (1800, 3000))])
+  drawn.exits = [Exit { line: ((700, 3000), (1700, 3000)) }]
+  drawn.pew = sketch.Pew { ..drawn.pew, max_span: 1200, min_seats: 1 }
+  drawn.sections = sketch.Sections { max_length: 2900, setup_cost: 10, overlength: 300 }
+  drawn.way_out = none
+  check_prints(drawn, """
+    FLOOR PLAN
+    The front is at the top. A character is about 178 mm wide and 450 mm deep.
+
+    ####################
+    #[=].......[======]#
+    #   .......        #
+    #[=].......[======]#
+    #   .......        #
+    #[=].......[======]#
+    ####EEEEEEE#########
+
+    [==|==] pew, with a joint   . aisle   W wheelchair space   E exit
+    O pillar   X obstacle   # wall
+
+    SEAT COUNT
+    12 seats in 6 pews, and 0 wheelchair spaces
+    3 rows at a spacing of 900 mm
+
+    WORKSHOP LIST
+    Make  Part
+       3  3-seat section, 1800 mm long, cut to 1500 on site, supported at 750
+       3  1-seat section, 800 mm long, cut to 500 on site
+       3  support
+       6  left end
+       6  right end
+
+    PEWS
+    x and y are the front left corner. Supports are measured from inside the left end.
+    Pew     x     y  Length  Seats  Sections  Supports at
+    1.1     0   400     600      1  500       -
+    1.2  1800   400    1600      3  1500      750
+    2.1     0  1300     600      1  500       -
+    2.2  1800  1300    1600      3  1500      750
+    3.1     0  2200     600      1  500       -
+    3.2  1800  2200    1600      3  1500      750
+
+    """)
+}
+
+test "pews that are shortened for the way out are made long too" with scenarios {
+  var drawn = church(9500, 4000, 4900, [:rectangle((4800, 0), (6000, 4000))])
+  drawn.exits = [Exit { line: ((4900, 4000), (5900, 4000)) }]
+  drawn.pew = sketch.Pew { ..drawn.pew, seat_width: 508, end_width: 45 }
+  drawn.row_spacing = sketch.Spacing { min: 900, max: 950, step: 50 }
+  drawn.sections = sketch.Sections { max_length: 3900, setup_cost: 10, overlength: 25 }
+  drawn.way_out = some([
+    Entry { legroom: 400, one_aisle: 6, two_aisles: 12 },
+    Entry { legroom: 450, one_aisle: 7, two_aisles: 14 },
+  ])
+
+  check_prints(drawn, """
+    FLOOR PLAN
+    The front is at the top. A character is about 190 mm wide and 475 mm deep.
+
+    ###################################################
+    #      [=================]......[===============] #
+    #                         ......                  #
+    #      [=================]......[===============] #
+    #                         ......                  #
+    #      [=================]......[===============] #
+    #                         ......                  #
+    #      [=================]......[===============] #
+    ##########################EEEEEE###################
+
+    [==|==] pew, with a joint   . aisle   W wheelchair space   E exit
+    O pillar   X obstacle   # wall
+
+    SEAT COUNT
+    52 seats in 8 pews, and 0 wheelchair spaces
+    4 rows at a spacing of 950 mm
+    Way out: 450 mm legroom, at most 7 seats to one aisle or 14 between two
+    8 seats given up for the way out
+
+    WORKSHOP LIST
+    Make  Part
+       4  7-seat section, 3581 mm long, cut to 3556 on site, supported at 1185, 2370
+       4  6-seat section, 3073 mm long, cut to 3048 on site, supported at 1016, 2032
+      16  support
+       8  left end
+       8  right end
+
+    PEWS
+    x and y are the front left corner. Supports are measured from inside the left end.
+    Pew     x     y  Length  Seats  Sections  Supports at
+    1.1  1154   450    3646      7  3556      1185, 2370
+    1.2  6000   450    3138      6  3048      1016, 2032
+    2.1  1154  1400    3646      7  3556      1185, 2370
+    2.2  6000  1400    3138      6  3048      1016, 2032
+    3.1  1154  2350    3646      7  3556      1185, 2370
+    3.2  6000  2350    3138      6  3048      1016, 2032
+    4.1  1154  3300    3646      7  3556      1185, 2370
+    4.2  6000  3300    3138      6  3048      1016, 2032
+
+    """)
+}
+
+test "a size isn't used if its overlength would keep it from the door" with scenarios {
+  (max_length, longest) = each(
+    (1540, "8  3-seat section, 1540 mm long, cut to 1500 on site, supported at 750"),
+    (1539, "20  2-seat section, 1040 mm long, cut to 1000 on site"),
+  )
+
+  var drawn = church_with_overlength(40)
+  drawn.sections.max_length = max_length
+  with_tool(() => {
+    report = run_command("-", input: drawn.text()).stdout
+    parts = report.cut_text("Make  Part\n").1 else panic("no workshop list")
+    expect parts.lines()[0].trim() == longest
   })
 }
 

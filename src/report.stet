@@ -4,7 +4,7 @@ import ./floor_plan
 import ./job { Job }
 import ./plan { Plan }
 import ./rows
-import ./workshop
+import ./workshop { Batch }
 
 pub fn write(plan: Plan, job: Job) -> Text {
   [
@@ -58,11 +58,11 @@ fn access_warning(plan: Plan, job: Job) -> Text {
 }
 
 fn workshop_list(plan: Plan, job: Job) -> Text {
-  parts = workshop.parts_for(plan.pews, job.design.max_span)
+  parts = workshop.parts_for(plan.pews, job)
   var lines: List<List<Text>> = [["Make", "Part"]]
   for length in reverse parts.sections.keys().sorted() {
     batch = parts.sections[length]
-    lines.push(["{batch.count}", describe_section(length, batch.supports, job)])
+    lines.push(["{batch.count}", describe_section(length, batch, job)])
   }
 
   if parts.supports > 0 { lines.push(["{parts.supports}", "support"]) }
@@ -71,9 +71,11 @@ fn workshop_list(plan: Plan, job: Job) -> Text {
   "WORKSHOP LIST\n" + unicode.format_table(lines, [:right])
 }
 
-fn describe_section(length: Int, offsets: [Int], job: Job) -> Text {
-  name = "{length / job.design.seat_width}-seat section, {length} mm long"
-  if offsets.is_empty() { name } else { "{name}, supported at {joined(offsets, ", ")}" }
+fn describe_section(length: Int, batch: Batch, job: Job) -> Text {
+  var text = "{length / job.design.seat_width}-seat section, {batch.made_length} mm long"
+  if batch.made_length > length { text.add(", cut to {length} on site") }
+  if not batch.supports.is_empty() { text.add(", supported at {joined(batch.supports, ", ")}") }
+  text
 }
 
 fn pew_list(plan: Plan) -> Text {

@@ -27,7 +27,7 @@ pub data Circle { at: Position, diameter: Int }
 pub data Exit { line: (Position, Position) }
 pub data Pew { seat_width: Int, depth: Int, end_width: Int, max_span: Int, min_seats: Int }
 pub data Spacing { min: Int, max: Int, step: Int }
-pub data Sections { max_length: Int, setup_cost: Int }
+pub data Sections { max_length: Int, setup_cost: Int, overlength: Int = 0 }
 pub data Entry { legroom: Int, one_aisle: Int, two_aisles: Int }
 
 pub data Clearances {

@@ -1,18 +1,18 @@
 // Counts the parts that a plan needs.
-import ./design { Dimension }
+import ./job { Job }
 import ./plan { Pew }
 import ./supports
 
 pub data Parts {
-  sections: Map<Int, Batch>,  // by their length
+  sections: Map<Int, Batch>,  // by their length as cut
   supports: Int,
   pairs_of_ends: Int,
 }
 
-// How many sections to make of one length, and where each has its own supports.
-pub data Batch { count: Int, supports: List<Int> }
+// How many sections to make of one length, and where each has its own supports once it's cut.
+pub data Batch { count: Int, made_length: Int, supports: List<Int> }
 
-pub fn parts_for(pews: [Pew], max_span: Dimension) -> Parts {
+pub fn parts_for(pews: [Pew], job: Job) -> Parts {
   claim every length: Int {
     (result.sections.get(length)?.count else 0)
       == pews.flat_map(pew => pew.sections).count(other => other == length)
@@ -20,7 +20,16 @@ pub fn parts_for(pews: [Pew], max_span: Dimension) -> Parts {
 
   // `plan.make` claims that a pew has these same supports under each section.
   claim every length, batch in result.sections {
-    batch.count > 0 and batch.supports == supports.evenly_spaced(length, max_span)
+    batch.count > 0 and batch.supports == supports.evenly_spaced(length, job.design.max_span)
+  }
+
+  claim every length, batch in result.sections {
+    batch.made_length - length == job.sections.overlength
+  }
+
+  // The workshop is never asked for a section that won't go through the door.
+  claim if every pew in pews { plan.can_be_built(pew, job) } {
+    every _, batch in result.sections { batch.made_length <= job.sections.max_length }
   }
 
   claim result.supports == pews.sum(pew => pew.supports.size)
@@ -36,7 +45,11 @@ pub fn parts_for(pews: [Pew], max_span: Dimension) -> Parts {
     if edit sections.get(length) is some(batch) {
       batch.count += 1
     } else {
-      sections[length] = Batch { count: 1, supports: supports.under_section(length, max_span) }
+      sections[length] = Batch {
+        count: 1,
+        made_length: length + job.sections.overlength,
+        supports: supports.under_section(length, job.design.max_span),
+      }
     }
   }
 
