@@ -906,6 +906,16 @@ test "a listed section has the fewest supports, evenly spaced" (seed: u32) with 
   })
 }
 
+test "a listed section is made long by the overlength, and still fits the door" (seed: u32)
+    with scenarios {
+  check_report(seed, (drawn, printed) => {
+    for section in printed.sections {
+      expect section.made_length - section.length == drawn.sections.overlength
+      expect section.made_length <= drawn.sections.max_length
+    }
+  })
+}
+
 test "the printed layout is the one that a plain search finds best" (seed: u32) with scenarios {
   set_time_limit(120s)
   check_report(seed, (drawn, printed) => {

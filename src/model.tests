@@ -173,8 +173,13 @@ pub fn has_way_in(pew: Rect, drawn: Sketch) -> Bool {
 }
 
 fn least_effort(pews: [Pew], drawn: Sketch) -> Effort {
-  largest = drawn.sections.max_length / drawn.pew.seat_width
+  var largest = 1
+  while made_length(largest + 1, drawn) <= drawn.sections.max_length { largest += 1 }
   least_effort_for(pews.map(pew => pew.seats), largest, drawn.sections.setup_cost)
+}
+
+fn made_length(seats: Int, drawn: Sketch) -> Int {
+  seats * drawn.pew.seat_width + drawn.sections.overlength
 }
 
 pub fn least_effort_for(pews: [Int], largest: Int, setup_cost: Int) -> Effort {

@@ -16,8 +16,8 @@ pub data Printout {
 
 pub data WayOut { legroom: Int, one_aisle: Int, two_aisles: Int, seats_given_up: Int }
 
-// A line of the workshop list.
-pub data Section { count: Int, seats: Int, length: Int, supports: List<Int> }
+// A line of the workshop list. Its `length` is as it's fitted.
+pub data Section { count: Int, seats: Int, made_length: Int, length: Int, supports: List<Int> }
 
 pub data Pew {
   name: Text,
@@ -78,7 +78,14 @@ fn read_way_out(lines: [Str]) -> WayOut? {
 
 fn read_section(line: Str) -> Section {
   numbers = numbers_in(line.replace("-seat", " seat"))
-  Section { count: numbers[0], seats: numbers[1], length: numbers[2], supports: numbers[3..] }
+  length_at = if line.contains("cut to") { 3 } else { 2 }
+  Section {
+    count: numbers[0],
+    seats: numbers[1],
+    made_length: numbers[2],
+    length: numbers[length_at],
+    supports: numbers[length_at + 1..],
+  }
 }
 
 fn read_pew(line: Str) -> Pew {

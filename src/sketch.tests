@@ -88,7 +88,7 @@ pub fn draw(seed: u32) -> Sketch {
 
   (legroom, depth) = (pen.length(200, 700), pen.length(200, 600))
   tightest = legroom + depth + pen.allowance(100)
-  seat_width = pen.length(300, 700)
+  (seat_width, overlength) = (pen.length(300, 700), pen.overlength())
   var sketch = Sketch {
     exits: List.filled_by(pen.rng.below(3), _ => pen.doorway(outline)),
     outline,
@@ -117,8 +117,9 @@ pub fn draw(seed: u32) -> Sketch {
       step: pen.length(150, 300),
     },
     sections: Sections {
-      max_length: seat_width + pen.length(0, 2500),
+      max_length: seat_width + overlength + pen.length(0, 2500),
       setup_cost: [0, 1, 3, 10, 40][pen.rng.below(5)],
+      overlength,
     },
   }
 
@@ -209,6 +210,12 @@ fn Pen.length(edit self, low: Int, high: Int, round_to: Int = 50) -> Int {
 
 fn Pen.allowance(edit self, most: Int) -> Int {
   if @rng.chance(0.3) { 0 } else { @length(0, most) }
+}
+
+// This isn't scaled, since it's at most 300 mm in any room.
+fn Pen.overlength(edit self) -> Int {
+  if @rng.chance(0.4) { return 0 }
+  if @is_round { 50 * @rng.below(7) } else { @rng.below(301) }
 }
 
 fn Pen.near(edit self, x: Int, y: Int, reach: Int) -> Position {
