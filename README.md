@@ -76,7 +76,7 @@ A point is `[x, y]`, with x to the right and y toward the back. Rows run along x
 | `clearances` | The `legroom` in front of a pew, and its least distance from a `wall`, `pillar`, `obstacle`, `exit` and `wheelchair_space`. All six are needed |
 | `pew` | `seat_width`, `depth`, each end's `end_width`, the `max_span` between supports, and the `min_seats` in a pew (default 2) |
 | `row_spacing` | The `min` and `max` from one row's front to the next, and the `step` between the spacings and offsets to try (default 10) |
-| `sections` | The delivery limit, `max_length`, and a `setup_cost` (default 10): another size is used only if it's needed, avoids a one-seat section, or saves more than that many sections |
+| `sections` | The delivery limit, `max_length`, and a `setup_cost` (default 10): another size is used only if it's needed, avoids a one-seat section, or saves more than that many sections. An `overlength` (default 0) makes every section long. See [Cutting on site](#cutting-on-site) |
 | `way_out` | An optional table of the seats that a run may have, by its legroom. See [The way out](#the-way-out) |
 
 An area is `{"rectangle": [corner, opposite corner]}`, `{"circle": {"at": point, "diameter": 600}}`
@@ -89,6 +89,22 @@ The layout with the most seats wins. Next comes the fewest one-seat sections in 
 whatever `setup_cost` is. Then the one that's least work to make wins, counting one for each section
 and `setup_cost` for each different size. One seat counts among the three sizes, and in a longer pew
 a one-seat section comes last.
+
+## Cutting on site
+
+Old floors are never true, so sections can be made a little long, and cut to fit in the church. Give
+`sections` an `overlength` of 0 to 300 mm. It's added once to every section, even one that's a whole
+pew, and not to ends or supports. With 40, the workshop list has lines like these:
+
+       8  3-seat section, 1540 mm long, cut to 1500 on site, supported at 750
+      12  2-seat section, 1040 mm long, cut to 1000 on site
+
+The extra takes no floor and needs no support. Supports are measured on the section as cut, and the
+drawing and the list of pews show everything as cut.
+
+**The overlength counts toward the delivery limit,** since a section comes through the door before
+it's cut. So those 3-seat sections need a `max_length` of 1540, and with less, the pews are made
+from shorter ones. A survey is refused if one seat and the overlength exceed `max_length`.
 
 ## The way out
 
@@ -144,11 +160,12 @@ estimator's to judge.
 - With `way_out`, every aisle is joined to an exit by aisles that meet, and every exit and
   wheelchair space meets an aisle.
 - A pew's length is exactly its counted whole seats and its two ends.
-- A pew's sections add up to its seats. Each is a whole number of seats and fits the delivery limit,
-  and the plan has at most three sizes.
+- As cut, a pew's sections add up to its seats, and each is a whole number of seats. Each fits the
+  delivery limit with its overlength still on, and the plan has at most three sizes.
 - Every joint has a support, and no stretch longer than `max_span` goes without one.
 - The tally of sections, supports and ends is exact for the pews that it's given. The supports that
-  it lists for a section are those that each pew has under that section.
+  it lists for a section are those that each pew has under that section. The length to make is
+  exactly `overlength` more than the length as cut.
 - No spacing and offset on the steps has more seats, under any `way_out` entry that fits it, and
   there's a plan if any has a seat. This takes each row's seats as trimming and the cuts leave them.
   That trimming finds them all, and that the cuts take no more than they should, is only tested.
@@ -178,9 +195,10 @@ legroom, and that a blockage which parts two runs is really there.
   order of a pew's sections.
 - The warning about the way in, the printed text and drawing, and the exit codes.
 
-The broadest tests give the command random surveys as text, with and without `way_out`, and read its
-report back. They measure the printed pews against the survey's own numbers, build them from the
-printed workshop list, and compare them with a slow search that has its own geometry. Those rooms
-have six walls, coarse steps and at most ten features, or about twenty with a table. The drawings of
-those without one are measured too, and trimming is also tried in rooms of up to sixteen walls.
-Scripts in test/ try a cathedral, the largest room and the largest table, at 1 mm steps.
+The broadest tests give the command random surveys as text, with and without `way_out` and an
+overlength, and read its report back. They measure the printed pews against the survey's own
+numbers, build them from the printed workshop list, and compare them with a slow search that has its
+own geometry. Those rooms have six walls, coarse steps and at most ten features, or about twenty
+with a table. The drawings of those without one are measured too, and trimming is also tried in
+rooms of up to sixteen walls. Scripts in test/ try a cathedral, the largest room and the largest
+table, at 1 mm steps.
