@@ -151,48 +151,54 @@ estimator's to judge.
 
 ## What's proved, checked and tested
 
-**Proved,** for every survey that's accepted and every plan that's made:
-- The room has the survey's own outline, features, clearances and legroom, and the pew, spacing,
-  section and `way_out` numbers are kept as given. No circle is made smaller. This begins at the
-  decoded JSON.
+**Proved,** for every survey that's accepted:
+- Once the JSON is decoded, the outline, features, clearances and other numbers are kept as given.
+  Only a circle may grow, by 1 mm.
 - Every doorway is at least 200 mm wide, and each end is in the room or within 25 mm of its outline.
 - No wheelchair space is in an aisle or an exit's clearance.
-- With `way_out`, every aisle is joined to an exit by aisles that meet, and every exit and
-  wheelchair space meets an aisle.
+- With `way_out`, every aisle is joined to a doorway by aisles that meet, and every doorway and
+  wheelchair space meets an aisle. **That doesn't prove that anyone can get through.** An aisle may
+  cross a screen or a wall, a doorway may be an inner one, and touching at a corner is meeting.
+
+**Proved,** for every plan that's made:
 - A pew's length is exactly its counted whole seats and its two ends.
 - As cut, a pew's sections add up to its seats, and each is a whole number of seats. Each fits the
   delivery limit with its overlength still on, and the plan has at most three sizes.
+- No pew has more one-seat sections than its length and the delivery limit force on it.
 - Every joint has a support, and no stretch longer than `max_span` goes without one.
-- The tally of sections, supports and ends is exact for the pews that it's given. The supports that
-  it lists for a section are those that each pew has under that section. The length to make is
-  exactly `overlength` more than the length as cut.
-- No spacing and offset on the steps has more seats, under any `way_out` entry that fits it, and
-  there's a plan if any has a seat. This takes each row's seats as trimming and the cuts leave them.
-  That trimming finds them all, and that the cuts take no more than they should, is only tested.
-- No sections that fit the delivery limit could make a pew with fewer of one seat, and no entry,
-  spacing and offset has as many seats and needs fewer. This too takes the pews as trimming and the
-  cuts leave them.
-- A plan with `way_out` is governed by one of its entries. Its seats and those given up add up to
-  the most that trimming finds on any spacing and offset without the table.
+- The tally behind the workshop list counts the pews' sections, supports and ends exactly. It puts a
+  section's supports where the pews have them. The length to make is exactly `overlength` more than
+  the length as cut.
 
-**Checked on every run,** before anything is printed: each pew is inside the room, is clear of every
-aisle, exit, wheelchair space and clearance, and has its legroom, with no wall, pillar, obstacle,
-wheelchair space or other pew in it. No two pews overlap. It's proved that a plan which passes this
-check keeps those rules, at every point of every pew. That the search's plans always pass is only
-tested. If one didn't, the command would stop with a panic and print no plan.
+**Proved,** of the search, which tries spacings and offsets in steps of `step`:
+- No spacing and offset gives more seats, or as many seats with fewer one-seat sections. The search
+  comes back empty only if none gives a seat.
+- With `way_out`, that holds across all the entries, and the plan is governed by one of them. Its
+  seats and those given up add up to the most that the search finds without the table.
 
-With `way_out`, that legroom is at least the entry's, and what's left after the cuts is checked too.
-Each run has an open end and is within the entry's limit for its open ends, and each pew has open
-floor all the way to an aisle. It's proved that a plan which passes keeps those rules, but the proof
-takes two measurements from the program, which are only tested: whether an aisle is in a stretch of
-legroom, and that a blockage which parts two runs is really there.
+Those two rules compare rows as the program fills them. It's only tested that a row gets every seat
+that fits, and loses no more than it should for the way out.
+
+**Checked on every run,** before anything is printed:
+- Each pew is inside the room, and is clear of every aisle, exit, wheelchair space and clearance.
+  No two pews overlap.
+- Each pew has its legroom, with no wall, pillar, obstacle, wheelchair space or other pew in it.
+  With `way_out`, that legroom is at least the entry's.
+- With `way_out`, each run that's left has an open end, and is within the entry's limit for its open
+  ends. Each pew has a straight path to an aisle, with no blockage in it.
+
+It's proved that a plan which passes this check keeps those rules. For the last rule, the proof
+trusts the program to tell where an aisle is in a row's legroom, and where a blockage parts two
+runs. If a plan didn't pass, the command would stop with a panic and print no plan.
 
 **Only tested:**
 - That a valid survey is accepted, that one that's wrong in any other way is refused, and the
   defaults.
-- Trimming a row, which seats come off a run, and where a pew stands in its gap.
-- That the search always finds sizes, that no others are less work, how ties are broken, and the
-  order of a pew's sections.
+- Where the offsets begin, and that the rows stand at the printed spacing.
+- Finding the aisles and blockages that part runs, which seats come off a run, and where a pew
+  stands in its gap.
+- That no other sizes are less work, how ties are broken, and the order of a pew's sections.
+- That the command doesn't panic: the search always finds sizes, and its plans pass the check.
 - The warning about the way in, the printed text and drawing, and the exit codes.
 
 The broadest tests give the command random surveys as text, with and without `way_out` and an
