@@ -59,3 +59,51 @@ change this survey, which has 96 seats, and each exits with 0 and no warning.
    and 16 s, for the same number of seats. README.md warns of the table's cost. A room of 500 m
    square, with every spacing from 400 to 20,000 mm at 1 mm steps, was stopped after over three
    minutes.
+
+## 2027-01-08, at e372e87
+
+**No bug found.** The code is the same as at 04e5ca7, so this looks where that review didn't. Six
+more gaps are listed for the owner, and the six above still stand.
+
+### What was tried
+- 1,653 random surveys of rooms up to 120 m wide, with transepts, buttresses, partitions and curved
+  walls, U-shaped and star-shaped obstacles, and delivery limits up to 12 m. The seats, spacing,
+  offset, least work and warning about the way in all agreed with a separately written search.
+- The 1,640 of those that have a plan, and 1,542 again with a table, changed in ways that shouldn't
+  matter: the outline reversed and closed, features repeated and shuffled, entries reordered, the
+  origin moved, and the room mirrored. Those with no `overlength` gave the same report, byte for
+  byte, as a build from before that ticket.
+- 3,287 sketches of such rooms. Each showed every pew, wall and feature in its place. In a room
+  that's 100 m wide, a short pew's one character can hide a post, as NOTES.md allows.
+- Wrong arguments, a folder, odd file names, closed streams, a slow pipe, CRLF, and numbers with
+  points, exponents or too many digits. Refusals named the right feature of several.
+- Time, in a nave of 40 m by 100 m with five entries: 4 s with 52 piers of 96 sides, 14 s with
+  1,000 posts, and 16 s with four curved aisles of 1,000 corners. Choosing among sections of up to
+  100 seats took under 1 s.
+
+### For the owner to decide
+Each follows the rules as they're written, and exits with 0 and no warning. Worst first. They
+change the survey of 96 seats above.
+
+7. **Should an aisle have a least width?** Make the aisle `[[4000, 0], [4001, 8000]]`. The report
+   has 112 seats and "0 seats given up for the way out", though the pews stand 1 mm apart and only
+   the back row can reach the door. One of 120 mm, as if in centimetres, gives the same count. Its
+   sketch looks like a narrow aisle. A doorway under 200 mm is refused, but an aisle isn't.
+8. **Should aisles that touch at a corner lead out?** Make them `[[2200, 0], [3400, 4200]]` and
+   `[[3400, 4200], [4600, 8000]]`. Pews are put on both sides of the join, so the 52 seats in front
+   all leave by a 400 mm gap between pews 4.2 and 5.1, which the table allows for at most 18. A
+   doorway is the same: move it to `[[4600, 8000], [5600, 8000]]`, where just one end touches the
+   aisle, and a pew stands across its whole width, 800 mm in. Case 2 is this gap for a wheelchair.
+9. **Should a pillar that's wholly outside the room be refused?** With a `pillar` clearance of 300,
+   mistype `{"circle": {"at": [500, 4000], "diameter": 600}}` as being at `[-500, 4000]`. It's
+   accepted because its clearance reaches the room, and a pew is put through the real pillar.
+10. **Should a doorway's line be allowed to leave the room?** Make the outline
+    `[[0, 0], [8000, 0], [8000, 4000], [5000, 4000], [5000, 8000], [0, 8000]]`, leave out `way_out`,
+    and give the exit `[[5000, 8000], [8000, 4000]]`, as if a wrong corner was copied. It passes,
+    though all but its ends are outdoors, so the real door has no clearance. The sketch shows it.
+11. **Should the report warn when an overlength turns every pew into single seats?** With a
+    `max_length` of 1000, the list has 48 two-seat sections. Add an `overlength` of 40, and it has
+    96 one-seat sections. This bears on the open question in NOTES.md.
+12. **Should rows start afresh behind a cross aisle?** Add the aisle `[[0, 2700], [8000, 4200]]`.
+    The report has 72 seats, since all rows share one offset. There's room for 84 at the same
+    spacing, with rows at 400, 1300 and 2200, and at 4200, 5100, 6000 and 6900.
