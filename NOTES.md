@@ -1,9 +1,7 @@
 # Notes
 
 ## Open questions about the spec
-- Does `overlength` count toward the delivery limit? The ticket doesn't say. It's read as yes, since
-  a section is cut in the church, after it has come through the door. So an overlength can bring
-  shorter sections, and a survey is refused if one seat and the overlength are over the limit.
+None.
 
 ## Rules that must always hold
 1. No pew stands outside the room, or in an aisle, an exit or a required clearance.
@@ -29,6 +27,8 @@ With `way_out`:
 13. No entry, spacing and offset tried leaves more seats.
 
 ## Other rules
+- The `overlength` counts toward the delivery limit, since a section is cut after it has come through
+  the door. A survey is refused if one seat and the overlength are over the limit.
 - The estimator places the wheelchair spaces, and they're never moved or counted as seats.
 - Without `way_out`, a pew with no straight path to an aisle is counted, even if a screen seals it
   off. A warning names it, with its seats. A wheelchair space blocks a path too.
@@ -54,8 +54,7 @@ With `way_out`:
 - A circle's odd diameter is rounded up.
 - A survey is refused if it has an unknown field, a polygon that crosses itself, a feature whose
   bounding box and clearance are wholly outside the room, a wheelchair space that isn't on open
-  floor, a spacing under the depth plus the legroom, or a delivery limit under one seat plus the
-  `overlength`.
+  floor, or a spacing under the depth plus the legroom.
 - A `way_out` that's empty or null is refused, and isn't taken as no table.
 - Coordinates are within 250 m of 0, and the pew's measurements, clearances, spacings and delivery
   limit are at most 20 m. Seat width, depth, span, legroom and exit clearance are at least 200 mm,
