@@ -790,6 +790,21 @@ test "a size isn't used if its overlength would keep it from the door" with scen
   })
 }
 
+// A room of 8 m square, with a door at the back of its aisle. It has 96 seats.
+const square = Sketch {
+  ..church(8000, 8000, 3500, [:rectangle((3400, 0), (4600, 8000))]),
+  exits: [Exit { line: ((3500, 8000), (4500, 8000)) }],
+  pew: sketch.Pew { ..nave.pew, max_span: 1200 },
+  sections: sketch.Sections { max_length: 2000, setup_cost: 10 },
+  way_out: some([Entry { legroom: 400, one_aisle: 9, two_aisles: 18 }]),
+}
+
+test "a wheelchair space that's typed in centimetres is refused" with scenarios {
+  var drawn = Sketch { ..square, wheelchair_spaces: [:rectangle((3310, 1800), (3400, 1940))] }
+  if each(false, true) { drawn.way_out = none }
+  check_refused(drawn, "wheelchair_spaces[0]")
+}
+
 // Gives the command a random survey's text, without a `way_out` table and with one.
 fn check_report(seed: u32, check: fn(Sketch, Printout)) {
   check_report_of(
