@@ -26,6 +26,10 @@ With `way_out`:
 12. Every aisle and wheelchair space is joined by aisles to an exit.
 13. No entry, spacing and offset tried leaves more seats.
 
+With or without it:
+
+14. No plan is printed with a wheelchair space that's under 750 mm on either side.
+
 ## Other rules
 - The `overlength` counts toward the delivery limit, since a section is cut after it has come through
   the door. A survey is refused if one seat and the overlength are over the limit.

@@ -60,6 +60,7 @@ pub fn parse(source: [u8]) -> Job {
 
   claim if succeeds { result.room.has_sound_doorways() }
   claim if succeeds { result.room.has_no_wheelchair_in_the_way() }
+  claim if succeeds { result.room.has_full_size_wheelchair_spaces() }
   claim if succeeds and not result.way_out.is_empty() { aisles.join_everything(result.room) }
 
   survey = json.decode_strict<Survey>(source) catch e {
