@@ -71,7 +71,7 @@ A point is `[x, y]`, with x to the right and y toward the back. Rows run along x
 | `outline` | The floor's corners, in order around the room |
 | `aisles` | A list of areas |
 | `exits` | A list of doorways, each `{"line": [point, point]}`. Its clearance is measured from that line, so draw it on the wall's inner face, or inside the room for a screen or a porch. It's refused if its ends are less than 200 mm apart, or if either is outside the room by more than 25 mm, in a straight line to the outline |
-| `wheelchair_spaces` | A list of rectangles. One is refused if it overlaps an aisle, or is nearer to an exit than the `exit` clearance. It may touch an aisle, or stand exactly at the clearance |
+| `wheelchair_spaces` | A list of rectangles. One is refused if either side is under 750 mm, if it overlaps an aisle, or if it's nearer to an exit than the `exit` clearance. It may touch an aisle, or stand exactly at the clearance |
 | `pillars`, `obstacles` | Optional lists of areas. An obstacle is anything else in the way, such as the chancel |
 | `clearances` | The `legroom` in front of a pew, and its least distance from a `wall`, `pillar`, `obstacle`, `exit` and `wheelchair_space`. All six are needed |
 | `pew` | `seat_width`, `depth`, each end's `end_width`, the `max_span` between supports, and the `min_seats` in a pew (default 2) |
@@ -155,7 +155,8 @@ estimator's to judge.
 - Once the JSON is decoded, the outline, features, clearances and other numbers are kept as given.
   Only a circle may grow, by 1 mm.
 - Every doorway is at least 200 mm wide, and each end is in the room or within 25 mm of its outline.
-- No wheelchair space is in an aisle or an exit's clearance.
+- Every wheelchair space is at least 750 mm on each side, and none is in an aisle or an exit's
+  clearance.
 - With `way_out`, every aisle is joined to a doorway by aisles that meet, and every doorway and
   wheelchair space meets an aisle. **That doesn't prove that anyone can get through.** An aisle may
   cross a screen or a wall, a doorway may be an inner one, and touching at a corner is meeting.

@@ -129,7 +129,7 @@ pub fn draw(seed: u32) -> Sketch {
     if sketch.wheelchair_spaces.size == wanted { break }
 
     (x, y) = pen.near(4000, 3000, 2500)
-    (right, back) = (x + pen.length(700, 1000), y + pen.length(1000, 1500))
+    (right, back) = (x + pen.length(750, 1000), y + pen.length(1000, 1500))
     if sketch.floor().allows_wheelchair(Rect { left: x, right, front: y, back }) {
       sketch.wheelchair_spaces.push(:rectangle((x, y), (right, back)))
     }

@@ -10,6 +10,7 @@ import ./room { Feature, Kind, Room }
 import ./runs { Entry }
 import ./shape { Shape }
 
+const min_wheelchair_side = 750
 const min_doorway_width = 200
 const doorway_tolerance = 25  // how far outside the room a doorway's end may be
 
@@ -83,6 +84,8 @@ pub fn parse(source: [u8]) -> Job {
     check_table(entries, survey.pew, survey.row_spacing)
   }
 
+  check_wheelchair_sizes(room)
+
   Job {
     room,
     design: survey.pew,
@@ -96,8 +99,7 @@ fn check_aisles(room: Room) {
   claim if succeeds { aisles.join_everything(room) }
 
   at = aisles.first_cut_off(room) else return
-  kind = room.features[at].kind
-  path = "{kind.name}s[{room.features[..at].count(feature => feature.kind == kind)}]"
+  (kind, path) = (room.features[at].kind, path_of(room, at))
   missing = if kind == :aisle { "no exit, itself or through other aisles" } else { "no aisle" }
   fail invalid(path, "meets {missing}. To meet, they have to come within {aisles.tolerance} mm")
 }
@@ -114,6 +116,24 @@ fn check_table(entries: [Entry], pew: Design, spacing: Spacing) {
     most = "The widest is {widest} mm, which leaves {widest - pew.depth} mm of legroom"
     fail invalid("way_out", "no entry fits a spacing that's tried. {most}")
   }
+}
+
+fn check_wheelchair_sizes(room: Room) {
+  claim if succeeds { room.has_full_size_wheelchair_spaces() }
+
+  for at, feature in room.features {
+    bounds = feature.shape.bounds
+    shorter_side = min(bounds.width(), bounds.depth())
+    if feature.kind == :wheelchair_space and shorter_side < min_wheelchair_side {
+      fail invalid(path_of(room, at), "has a side of less than {min_wheelchair_side} mm")
+    }
+  }
+}
+
+// Where the survey lists the room's feature at this position.
+fn path_of(room: Room, at: Int) -> Text {
+  kind = room.features[at].kind
+  "{kind.name}s[{room.features[..at].count(feature => feature.kind == kind)}]"
 }
 
 fn invalid(path: Str, reason: Str) -> Invalid { Invalid { message: "{path}: {reason}" } }

@@ -170,6 +170,13 @@ test "a wheelchair space may touch an aisle, and stand exactly at an exit's clea
     == "wheelchair_spaces[1]: is nearer to an exit than the exit clearance"
 }
 
+test "a wheelchair space is at least 750 mm on each side" {
+  space = "[[6750, 8400], [7650, 9800]]"
+  expect verdict(space, "[[7500, 9800], [6750, 9050]]") == "accepted"
+  expect verdict(space, each("[[6750, 8400], [7499, 9800]]", "[[6750, 9051], [7650, 9800]]"))
+    == "wheelchair_spaces[1]: has a side of less than 750 mm"
+}
+
 test "a wheelchair space is refused just if it measures as being in the way" (seed: u32) {
   var drawn = sketch.draw(seed), rng = random.new(seed)
   drawn.wheelchair_spaces = []
