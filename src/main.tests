@@ -805,6 +805,12 @@ test "a wheelchair space that's typed in centimetres is refused" with scenarios 
   check_refused(drawn, "wheelchair_spaces[0]")
 }
 
+test "an aisle that's typed in centimetres is refused" with scenarios {
+  var drawn = Sketch { ..square, aisles: [:rectangle((3940, 0), (4060, 8000))] }
+  if each(false, true) { drawn.way_out = none }
+  check_refused(drawn, "aisles[0]")
+}
+
 // Gives the command a random survey's text, without a `way_out` table and with one.
 fn check_report(seed: u32, check: fn(Sketch, Printout)) {
   check_report_of(
