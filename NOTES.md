@@ -28,7 +28,8 @@ With `way_out`:
 
 With or without it:
 
-14. No plan is printed with a wheelchair space that's under 750 mm on either side.
+14. No plan is printed with an aisle under 450 mm wide, or a wheelchair space under 750 mm on either
+    side.
 
 ## Other rules
 - The `overlength` counts toward the delivery limit, since a section is cut after it has come through

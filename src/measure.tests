@@ -45,6 +45,21 @@ pub fn meet(a: Figure, b: Figure) -> Bool {
   nearest <= F64(a.radius + b.radius + 25) + 1e-9
 }
 
+// The least distance between two parallel lines that hold the polygon. They run the same way as a
+// line through some two of its corners, so this tries them all.
+pub fn least_width(corners: [Point]) -> F64 {
+  var least = F64.infinity()
+  for at, from in corners {
+    for to in corners[..at] {
+      angle = F64(to.y - from.y).atan2(F64(to.x - from.x))
+      heights = corners.map(corner => F64(corner.y) * angle.cos() - F64(corner.x) * angle.sin())
+      least = min(least, (heights.max() else 0.0) - (heights.min() else 0.0))
+    }
+  }
+
+  least
+}
+
 // How near the first polygon's corners come to the second polygon, or 0 if their edges cross.
 fn distance_to(border: [Point], corners: [Point]) -> F64 {
   var nearest = F64.infinity()

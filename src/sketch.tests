@@ -74,6 +74,12 @@ pub fn Area.figure(self) -> Figure {
   }
 }
 
+// The aisle's part of rule 14 of NOTES.md.
+pub fn Area.is_wide_enough(self) -> Bool {
+  if self is :circle(circle) { return circle.diameter >= 450 }
+  measure.reaches(measure.least_width(@figure().corners), 450)
+}
+
 fn point(position: Position) -> Point { Point { x: position.0, y: position.1 } }
 
 // A valid survey of a room that's about 8 m by 6 m, with every number drawn at random.

@@ -1,3 +1,4 @@
+import math { tau }
 import random
 import ./model
 import ./sketch { Sketch }
@@ -145,6 +146,39 @@ test "a doorway is refused just if it measures too narrow or too far out" (seed:
       is_sound = drawn.floor().allows_doorway(drawn.doorways()[0].figure())
       expect refused_item(drawn) == if is_sound { none } else { some("exits[0]") }
     }
+  }
+}
+
+// A polygon of 3 to 12 corners around `middle`, often concave, that's long in some direction.
+fn long_star(middle: sketch.Position, edit rng: random.Rng) -> sketch.Area {
+  (count, turn) = (3 + rng.below(10), tau * rng.float())
+  (long, short) = (F64(300 + rng.below(3000)), F64(200 + rng.below(250)))
+  corners = List.filled_by(count, at => {
+    (angle, reach) = (tau * F64(at) / F64(count), 0.5 + rng.float() / 2.0)
+    (x, y) = (long * reach * angle.cos(), short * reach * angle.sin())
+    (
+      middle.0 + (x * turn.cos() - y * turn.sin()).to_int_clamped(),
+      middle.1 + (x * turn.sin() + y * turn.cos()).to_int_clamped(),
+    )
+  })
+
+  :polygon(if rng.chance(0.5) { corners } else { corners.reversed() })
+}
+
+test "an aisle is refused just if it measures under 450 mm in some direction" (seed: u32) {
+  var drawn = Sketch { ..sketch.draw(seed), wheelchair_spaces: [] }, rng = random.new(seed)
+  (x, y) = drawn.outline[0]
+  width = 448 + rng.below(4)
+  aisles: List<sketch.Area> = [
+    :rectangle((x, y), (x + width, y + 3000)),
+    :rectangle((x, y), (x - 3000, y - width)),
+    :circle(sketch.Circle { at: (x, y), diameter: width }),
+    :polygon([(x, y), (x + 4000, y + 3000), (x + 2000 - 270, y + 1500 + width - 90)]),
+  ]
+
+  for aisle in aisles + List.filled_by(10, _ => long_star((x, y), edit rng)) {
+    drawn.aisles = [:rectangle((x, y), (x + 900, y + 900)), aisle]
+    expect refused_item(drawn) == if aisle.is_wide_enough() { none } else { some("aisles[1]") }
   }
 }
 
