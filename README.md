@@ -69,7 +69,7 @@ A point is `[x, y]`, with x to the right and y toward the back. Rows run along x
 | Field | What it holds |
 |-|-|
 | `outline` | The floor's corners, in order around the room |
-| `aisles` | A list of areas |
+| `aisles` | A list of areas. One is refused if the whole of it, as drawn, fits between two parallel lines that are less than 450 mm apart, in any direction |
 | `exits` | A list of doorways, each `{"line": [point, point]}`. Its clearance is measured from that line, so draw it on the wall's inner face, or inside the room for a screen or a porch. It's refused if its ends are less than 200 mm apart, or if either is outside the room by more than 25 mm, in a straight line to the outline |
 | `wheelchair_spaces` | A list of rectangles. One is refused if either side is under 750 mm, if it overlaps an aisle, or if it's nearer to an exit than the `exit` clearance. It may touch an aisle, or stand exactly at the clearance |
 | `pillars`, `obstacles` | Optional lists of areas. An obstacle is anything else in the way, such as the chancel |

@@ -171,6 +171,13 @@ pub fn Edge.is_shorter_than(self, length: Int) -> Bool {
   dot(run, run) < length * length
 }
 
+// Whether the point is less than `distance` from the endless line through the edge.
+pub fn Edge.passes_within(self, point: Point, distance: Int) -> Bool {
+  run = way(@from, @to)
+  scaled = dot(Point { x: run.y, y: -run.x }, way(@from, point))
+  i128(scaled) * scaled < i128(distance) * distance * dot(run, run)
+}
+
 // Whether the two edges have any point in common.
 pub fn Edge.meets(self, other: Edge) -> Bool {
   @side_of(other.from) * @side_of(other.to) <= 0
@@ -209,3 +216,24 @@ pub fn Edge.side_of(self, point: Point) -> Int {
 }
 
 pub fn Edge.bounds(self) -> Rect { Rect.around([@from, @to]) }
+
+// The corners of the smallest convex polygon that holds these points, in order around it.
+pub fn convex_hull(points: [Point]) -> List<Point> {
+  sorted = points.sorted_by(point => (point.x, point.y))
+  half_hull(sorted) + half_hull(sorted.reversed())
+}
+
+// One side of the hull, from the first point to just before the last.
+fn half_hull(sorted: [Point]) -> List<Point> {
+  var corners = List<Point>()
+  for point in sorted {
+    while corners.last_items(2) is [from, to] and Edge { from, to }.side_of(point) <= 0 {
+      _ = corners.pop()
+    }
+
+    corners.push(point)
+  }
+
+  _ = corners.pop()
+  corners
+}

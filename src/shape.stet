@@ -195,3 +195,10 @@ pub fn Shape.is_simple_polygon(self) -> Bool {
 
   @edges.any(edge => @edges[0].side_of(edge.to) != 0)
 }
+
+// Whether the polygon fits between two parallel lines that are less than `width` apart. Where such
+// lines are closest, one of them lies along an edge of the convex hull.
+pub fn Shape.is_narrower_than(self, width: Int) -> Bool {
+  hull = geometry.convex_hull(@edges.map(edge => edge.from))
+  Shape(hull).edges.any(edge => hull.all(corner => edge.passes_within(corner, width)))
+}

@@ -98,7 +98,9 @@ pub fn draw(seed: u32) -> Sketch {
   var sketch = Sketch {
     exits: List.filled_by(pen.rng.below(3), _ => pen.doorway(outline)),
     outline,
-    aisles: List.filled_by(pen.rng.below(3), _ => pen.aisle()),
+    aisles: List
+      .filled_by(pen.rng.below(3), _ => pen.aisle())
+      .filter(aisle => aisle.is_wide_enough()),
     wheelchair_spaces: [],
     pillars: List.filled_by(pen.rng.below(3), _ => pen.area(800)),
     obstacles: List.filled_by(pen.rng.below(3), _ => pen.area(1500)),
@@ -151,7 +153,7 @@ pub fn draw_with_table(seed: u32) -> Sketch {
   pen.rng = random.new(~seed)
 
   (left, right) = (pen.near(700, 500, 500), pen.near(6300, 500, 500))
-  (across, width) = (pen.near(1000, 3000, 1000), pen.length(300, 1000))
+  (across, width) = (pen.near(1000, 3000, 1000), pen.length(450, 1000))
   extras: List<Area> = [
     :rectangle(left, (left.0 + width, left.1 + pen.length(3000, 6000))),
     :rectangle(right, (right.0 + width, right.1 + pen.length(3000, 6000))),

@@ -10,6 +10,7 @@ import ./room { Feature, Kind, Room }
 import ./runs { Entry }
 import ./shape { Shape }
 
+const min_aisle_width = 450
 const min_wheelchair_side = 750
 const min_doorway_width = 200
 const doorway_tolerance = 25  // how far outside the room a doorway's end may be
@@ -84,6 +85,7 @@ pub fn parse(source: [u8]) -> Job {
     check_table(entries, survey.pew, survey.row_spacing)
   }
 
+  check_aisle_widths(survey.aisles, room)
   check_wheelchair_sizes(room)
 
   Job {
@@ -115,6 +117,21 @@ fn check_table(entries: [Entry], pew: Design, spacing: Spacing) {
   if entries.all(entry => pew.depth + entry.legroom > widest) {
     most = "The widest is {widest} mm, which leaves {widest - pew.depth} mm of legroom"
     fail invalid("way_out", "no entry fits a spacing that's tried. {most}")
+  }
+}
+
+// The aisles are the room's first features. A circle's shape won't do here, since an odd diameter
+// has been rounded up.
+fn check_aisle_widths(areas: [Area], room: Room) {
+  for at, area in areas {
+    is_narrow = match area {
+      :circle(circle) => circle.diameter < min_aisle_width
+      :rectangle(_, _) | :polygon(_) => room.features[at].shape.is_narrower_than(min_aisle_width)
+    }
+
+    if is_narrow {
+      fail invalid(path_of(room, at), "is less than {min_aisle_width} mm wide")
+    }
   }
 }
 

@@ -149,6 +149,14 @@ test "a doorway is refused just if it measures too narrow or too far out" (seed:
   }
 }
 
+test "a slanted aisle's width is measured square to its sides" {
+  // With 750 mm between its sides along x, this is exactly 450 mm wide.
+  slanted = `"aisles": [{"polygon": [[1000, 6000], [1750, 6000], [5750, 9000], [5000, 9000]]},`
+  expect verdict(`"aisles": [`, slanted) == "accepted"
+  expect verdict(`"aisles": [`, slanted.replace("750", "749"))
+    == "aisles[0]: is less than 450 mm wide"
+}
+
 // A polygon of 3 to 12 corners around `middle`, often concave, that's long in some direction.
 fn long_star(middle: sketch.Position, edit rng: random.Rng) -> sketch.Area {
   (count, turn) = (3 + rng.below(10), tau * rng.float())
@@ -345,10 +353,17 @@ test "aisles lead out through a chain in any order, but not just by meeting each
     + `{"rectangle": [[4025, 5000], [5225, 5900]]},`
   expect way_out_verdict(`"aisles": [`, chain) == "accepted"
 
-  broken = chain.replace(each("4025", "5225"), "4026")
+  // In the last of these, the aisle is left just 1 mm wide.
+  (end, moved, without_table) = each(
+    ("4025", "4026", "accepted"),
+    ("5225", "5224", "accepted"),
+    ("5225", "4026", "aisles[2]: is less than 450 mm wide"),
+  )
+
+  broken = chain.replace(end, moved)
   expect way_out_verdict(`"aisles": [`, broken)
     == "aisles[0]: meets no exit, itself or through other aisles" + how_near
-  expect verdict(`"aisles": [`, broken) == "accepted"
+  expect verdict(`"aisles": [`, broken) == without_table
 }
 
 test "an aisle doesn't lead out through a wheelchair space or an obstacle" {
