@@ -161,8 +161,12 @@ pub fn edge_to_rect(from: Point, to: Point, rect: Rect) -> F64 {
 }
 
 fn point_to_edge(point: Point, from: Point, to: Point) -> F64 {
+  distance_from(F64(point.x), F64(point.y), from, to)
+}
+
+pub fn distance_from(x: F64, y: F64, from: Point, to: Point) -> F64 {
   (dx, dy) = (F64(to.x - from.x), F64(to.y - from.y))
-  (px, py) = (F64(point.x - from.x), F64(point.y - from.y))
+  (px, py) = (x - F64(from.x), y - F64(from.y))
   along = if from == to { 0.0 } else { ((px * dx + py * dy) / (dx * dx + dy * dy)).clamp(0.0, 1.0) }
   (px - along * dx).hypot(py - along * dy)
 }
