@@ -811,6 +811,24 @@ test "an aisle that's typed in centimetres is refused" with scenarios {
   check_refused(drawn, "aisles[0]")
 }
 
+test "an aisle that's cut by a screen or a wall is refused" with scenarios {
+  check_refused(Sketch { ..square, obstacles: [:rectangle((0, 4500), (8000, 4600))] }, "aisles[0]")
+
+  partition: List<sketch.Position> = [(0, 4600), (7000, 4600), (7000, 4500), (0, 4500)]
+  check_refused(Sketch { ..square, outline: square.outline + partition }, "aisles[0]")
+}
+
+test "an aisle that only touches the next at a corner is refused" with scenarios {
+  var drawn = square
+  drawn.aisles = [:rectangle((3400, 4200), (4600, 8000)), :rectangle((2200, 0), (3400, 4200))]
+  check_refused(drawn, "aisles[1]")
+}
+
+test "an aisle that only touches one end of its doorway is refused" with scenarios {
+  drawn = Sketch { ..square, exits: [Exit { line: ((4600, 8000), (5600, 8000)) }] }
+  check_refused(drawn, "aisles[0]")
+}
+
 // Gives the command a random survey's text, without a `way_out` table and with one.
 fn check_report(seed: u32, check: fn(Sketch, Printout)) {
   check_report_of(
