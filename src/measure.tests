@@ -86,15 +86,19 @@ fn cross(from: Point, to: Point, start: Point, end: Point) -> Bool {
 }
 
 fn distance_outside(point: Point, corners: [Point]) -> F64 {
-  spot = Rect { left: point.x, right: point.x, front: point.y, back: point.y }
-  if winds_around(corners, spot) { return 0.0 }
+  Figure { corners }.distance_from(F64(point.x), F64(point.y))
+}
+
+// This is 0 or less inside the figure.
+pub fn Figure.distance_from(self, x: F64, y: F64) -> F64 {
+  if winds_around(@corners, x, y) { return 0.0 }
 
   var nearest = F64.infinity()
-  for at, from in corners {
-    nearest = min(nearest, point_to_edge(point, from, corners[(at + 1) % corners.size]))
+  for at, from in @corners {
+    nearest = min(nearest, distance_from(x, y, from, @corners[(at + 1) % @corners.size]))
   }
 
-  nearest
+  nearest - F64(@radius)
 }
 
 pub fn is_allowed(pew: Rect, room: Room) -> Bool {
@@ -121,12 +125,12 @@ pub fn keeps_away(rect: Rect, figure: Figure, clearance: Int, inside: Bool = fal
     if not reaches(edge_to_rect(from, to, rect), figure.radius + clearance) { return false }
   }
 
-  winds_around(figure.corners, rect) == inside
+  (x, y) = (F64(rect.left + rect.right) / 2.0, F64(rect.front + rect.back) / 2.0)
+  winds_around(figure.corners, x, y) == inside
 }
 
 // Seen from inside a polygon, its edges add up to a full turn. From outside, they cancel.
-fn winds_around(corners: [Point], rect: Rect) -> Bool {
-  (x, y) = (F64(rect.left + rect.right) / 2.0, F64(rect.front + rect.back) / 2.0)
+fn winds_around(corners: [Point], x: F64, y: F64) -> Bool {
   var angle = 0.0
   for at, from in corners {
     to = corners[(at + 1) % corners.size]

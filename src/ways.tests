@@ -1,0 +1,195 @@
+// These tests give the reader whole surveys, and look at what it refuses.
+import random
+import ./sketch { Area, Circle, Exit, Position, Sketch }
+import ./survey
+import ./ways_model
+
+// An empty room of 8 m square with a `way_out` table, an aisle, and a door at the aisle's back.
+fn square() -> Sketch {
+  var drawn = sketch.draw(0)
+  drawn.clearances.exit = 200
+  legroom = drawn.clearances.legroom
+  Sketch {
+    ..drawn,
+    outline: [(0, 0), (8000, 0), (8000, 8000), (0, 8000)],
+    aisles: [block(3400, 0, 4600, 8000)],
+    exits: [door(3400, 8000, 4600, 8000)],
+    wheelchair_spaces: [],
+    pillars: [],
+    obstacles: [],
+    way_out: some([sketch.Entry { legroom, one_aisle: 9, two_aisles: 18 }]),
+  }
+}
+
+fn block(left: Int, front: Int, right: Int, back: Int) -> Area {
+  :rectangle((left, front), (right, back))
+}
+
+fn disc(x: Int, y: Int, diameter: Int) -> Area { :circle(Circle { at: (x, y), diameter }) }
+
+fn door(x: Int, y: Int, to_x: Int, to_y: Int) -> Exit { Exit { line: ((x, y), (to_x, to_y)) } }
+
+// The item that's refused for having no way, or "accepted", or else the whole of another refusal.
+fn outcome(drawn: Sketch) -> Text {
+  _ = survey.parse(drawn.text()) catch e {
+    return if e.message.contains(" no way ") { e.message.cut(':').0 } else { e.message }
+  }
+
+  "accepted"
+}
+
+// The survey turned about the origin, to the nearest millimetre. It has no wheelchair spaces.
+fn turned(drawn: Sketch, degrees: Int) -> Sketch {
+  angle = F64(degrees).to_radians()
+  Sketch {
+    ..drawn,
+    outline: drawn.outline.map(corner => turn(corner, angle)),
+    aisles: drawn.aisles.map(area => turn_area(area, angle)),
+    exits: drawn.exits.map(exit => Exit {
+      line: (turn(exit.line.0, angle), turn(exit.line.1, angle)),
+    }),
+    pillars: drawn.pillars.map(area => turn_area(area, angle)),
+    obstacles: drawn.obstacles.map(area => turn_area(area, angle)),
+  }
+}
+
+fn turn_area(area: Area, angle: F64) -> Area {
+  if area is :circle(circle) {
+    return :circle(Circle { ..circle, at: turn(circle.at, angle) })
+  }
+
+  :polygon(area.figure().corners.map(corner => turn((corner.x, corner.y), angle)))
+}
+
+fn turn(position: Position, angle: F64) -> Position {
+  (x, y) = (F64(position.0), F64(position.1))
+  (
+    (x * angle.cos() - y * angle.sin()).round().to_int_clamped(),
+    (x * angle.sin() + y * angle.cos()).round().to_int_clamped(),
+  )
+}
+
+type Pinch =
+  | screen
+  | pillar
+  | partition
+  | waist
+  | join
+  | join_over_a_gap
+  | join_beside_a_wider_gap
+  | narrow_doorway
+  | doorway_to_one_side
+  | doorway_outside_the_wall
+  | porch
+  | slanted_aisle
+
+// The square room, where the first aisle's only way is this wide at one place.
+fn pinched(pinch: Pinch, width: Int) -> Sketch {
+  var drawn = square()
+  (x, back) = (4600 - width, block(3400, 4000, 4600, 8000))
+  match pinch {
+    :screen => drawn.obstacles = [block(0, 4000, x, 4005), block(4600, 4000, 8000, 4005)]
+    :pillar => drawn.pillars = [disc(x - 500, 4000, 1000)]
+    :partition => drawn.outline += [(0, 4020), (x, 4020), (x, 4000), (0, 4000)]
+    :waist =>
+      drawn.aisles = [:polygon([(3400, 0), (4600, 0), (4600, 8000), (3400, 8000), (x, 4000)])]
+    :join => drawn.aisles = [block(x, 0, x + 1200, 4000), back]
+    :join_over_a_gap => drawn.aisles = [block(x, 0, x + 1200, 3977), back]
+    :join_beside_a_wider_gap => drawn.aisles = [
+      :polygon([(3400, 0), (4600, 0), (4600, 4000), (x, 4000), (x, 3973), (3400, 3973)]),
+      back,
+    ]
+    :narrow_doorway => drawn.exits = [door(3500, 7000, 3500 + width, 7000)]
+    :doorway_to_one_side => drawn.exits = [door(x, 8000, x + 1200, 8000)]
+    :doorway_outside_the_wall => {
+      drawn.aisles = [block(3400, 0, 4600, 9000)]
+      drawn.exits = [door(4600, 8023, x, 8023)]
+    }
+    :porch => {
+      drawn.aisles = [block(3400, 0, 4600, 6977)]
+      drawn.obstacles = [block(x, 7000, 4600, 8000)]
+      drawn.exits = [door(x, 7000, 4600, 7000)]
+    }
+    :slanted_aisle => {
+      // This meets the wall at 30 degrees.
+      drawn.aisles = [
+        :polygon([
+          (0, 5113),
+          (0, 5113 - width * 1155 / 1000),
+          (5000 + 2 * width, 8000),
+          (5000, 8000),
+        ]),
+      ]
+      drawn.exits = [door(4800, 8000, 7000, 8000)]
+    }
+  }
+
+  drawn
+}
+
+type Degrees = Int where 0 <= it < 360
+type TooNarrow = Int where 455 <= it <= 588
+
+test "a way of 700 mm counts and one under 590 mm doesn't, whatever pinches it" (
+  degrees: Degrees,
+  too_narrow: TooNarrow,
+) {
+  pinch = each(Pinch.all)
+  expect outcome(turned(pinched(pinch, each(702, 750)), degrees)) == "accepted"
+  expect outcome(turned(pinched(pinch, too_narrow), degrees)) == "aisles[0]"
+}
+
+// A room of 4 m square, whose aisles and doorways meet in all sorts of ways.
+fn clutter(seed: u32) -> Sketch {
+  var rng = random.new(seed)
+  (left, width) = (1200 + rng.below(400), 700 + rng.below(700))
+  (right, front, back) = (left + width, rng.below(2000), 4000 + [0, 0, -25, 300][rng.below(4)])
+  var drawn = Sketch {
+    ..square(),
+    outline: [(0, 0), (4000, 0), (4000, 4000), (0, 4000)],
+    aisles: [block(left, front, right, back)],
+    exits: [door(left + rng.below(500) - 300, 4000, right + rng.below(400) - 100, 4000)],
+  }
+
+  for _ in 0..rng.below(3) {
+    (x, y) = (right + [-400, 0, 25][rng.below(3)], front - 400 + rng.below(2000))
+    (length, depth) = (800 + rng.below(1500), 2 * (300 + rng.below(400)))
+    drawn.aisles.push(match rng.below(4) {
+      0 => disc(x + depth / 2 - rng.below(400), y + depth / 2, depth)
+      1 => :polygon([(x, y), (x + length, y + rng.below(1500) - 500), (x, y + depth + 400)])
+      else => block(x, y, x + length, y + depth)
+    })
+
+    if rng.chance(0.3) {
+      drawn.exits.push(door(x + 100, y + 450, x + 200 + rng.below(800), y + 900))
+    }
+  }
+
+  for _ in 0..rng.below(3) {
+    (x, y) = (400 + rng.below(3400), rng.below(3900))
+    if rng.chance(0.5) {
+      drawn.pillars.push(disc(x, y, 1 + rng.below(600)))
+    } else {
+      drawn.obstacles.push(block(x, y, x + 1 + rng.below(2000), y + 1 + rng.below(100)))
+    }
+  }
+
+  rng.shuffle(edit drawn.aisles)
+  if rng.chance(0.5) { turned(drawn, rng.below(360)) } else { drawn }
+}
+
+test "the first item that a plain search finds no way from is refused" (seed: u32) {
+  set_time_limit(120s)
+  drawn = clutter(seed +% u32(each(0..8)))
+  found = outcome(drawn)
+  if found.contains(": ") { return }  // An older refusal came first.
+
+  for (item, verdict) in ways_model.verdicts(drawn) {
+    if item == found {
+      expect verdict != :has_way
+      return
+    }
+
+    expect verdict != :has_none
+  }
+}
