@@ -21,6 +21,10 @@ pub data Room {
   legroom: Size,  // the clear floor in front of each pew
 }
 
+pub fn Room.shapes_of(self, kind: Kind) -> List<Shape> {
+  @features.filter_map(feature => if feature.kind == kind { some(feature.shape) } else { none })
+}
+
 pub fn Room.legroom_of(self, pew: Rect) -> Rect {
   Rect { ..pew, front: pew.front - @legroom, back: pew.front }
 }

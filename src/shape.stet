@@ -83,6 +83,9 @@ pub fn Shape.surrounds(self, rect: Rect, clearance: Int) -> Bool {
   @edges_are_clear_of(rect, clearance) and @has_middle_of(rect)
 }
 
+// Whether the point is inside the polygon, whatever its radius.
+pub fn Shape.has_inside(self, point: Point) -> Bool { @has_middle_of(Rect.around([point])) }
+
 // Whether the point is inside the shape, or at most `margin` outside it.
 pub fn Shape.is_near(self, point: Point, margin: Int) -> Bool {
   claim if result { @comes_within(point, margin) }

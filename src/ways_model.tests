@@ -38,13 +38,12 @@ fn verdict(is_good: Bool, is_bad: Bool) -> Verdict {
 
 fn distance(figure: Figure, place: Point) -> F64 { figure.distance_from(F64(place.x), F64(place.y)) }
 
-// A circle may overlap a post by `give`. At a doorway, one that's no more than `sill` short of the
-// line is passed.
-data Post { x: F64, y: F64, give: F64, sill: F64 }
+// At a doorway, a post that's no more than `sill` short of the line isn't in the way.
+data Post { x: F64, y: F64, radius: F64, sill: F64 }
 
 fn Post.room_at(self, place: Point) -> F64 {
   (dx, dy) = (@x - F64(place.x), @y - F64(place.y))
-  (dx * dx + dy * dy).sqrt() - @give
+  (dx * dx + dy * dy).sqrt() - @radius
 }
 
 // Points every 20 mm or less along the figure's sides, moved out and in by `offset`.
@@ -84,14 +83,14 @@ fn Grid.new(drawn: Sketch, floors: [Figure]) -> Grid {
   outline = drawn.floor().outline
   solids = (drawn.pillars + drawn.obstacles).map(area => area.figure())
 
-  var posts = border(outline, 0.0).map(((x, y)) => Post { x, y, give: 0.0, sill: 25.1 })
+  var posts = border(outline, 0.0).map(((x, y)) => Post { x, y, radius: 0.0, sill: 25.1 })
   for (x, y) in solids.flat_map(solid => border(solid, 0.0)) {
-    posts.push(Post { x, y, give: 0.0, sill: 0.75 })
+    posts.push(Post { x, y, radius: 0.0, sill: 0.75 })
   }
 
   for (x, y) in floors.flat_map(floor => border(floor, 12.6)) {
     if floors.all(floor => floor.distance_from(x, y) > 12.5) {
-      posts.push(Post { x, y, give: 12.6, sill: 12.5 })
+      posts.push(Post { x, y, radius: 12.6, sill: 12.5 })
     }
   }
 
