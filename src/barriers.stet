@@ -5,8 +5,9 @@ import ./room { Room }
 import ./shape { Shape }
 import ./strokes { Frame, Place, Span, Stroke }
 
-// Aisles that are grown by this much close the gaps that are bridged.
-const half_gap = F64(aisles.tolerance) / 2.0
+// Aisles that are grown by this much close the gaps that are bridged. With exactly half, a line
+// would be left down the middle of the widest.
+const half_gap = F64(aisles.tolerance) / 2.0 + 0.01
 
 // A doorway on a slanted face can be this far behind it, since its ends are whole millimetres.
 const rounding = 0.75

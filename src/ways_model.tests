@@ -89,7 +89,7 @@ fn Grid.new(drawn: Sketch, floors: [Figure]) -> Grid {
   }
 
   for (x, y) in floors.flat_map(floor => border(floor, 12.6)) {
-    if floors.all(floor => floor.distance_from(x, y) > 12.5) {
+    if floors.all(floor => floor.distance_from(x, y) > 12.55) {
       posts.push(Post { x, y, radius: 12.6, sill: 12.5 })
     }
   }
