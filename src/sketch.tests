@@ -3,6 +3,7 @@ import json { Json }
 import random
 import ./geometry { Point, Rect }
 import ./measure { Figure, Floor, Hazard }
+import ./survey
 
 pub data Sketch {
   outline: List<Position>,
@@ -146,14 +147,37 @@ pub fn draw(seed: u32) -> Sketch {
   sketch
 }
 
-// The same room with a `way_out` table, and with more aisles and pillars. Each aisle has a doorway
-// of its own, and any wheelchair space is beside one.
+// A valid survey with a `way_out` table. The plain search for ways is too slow for rooms this
+// large, so the reader says what has to go. What it refuses is tested in ways.tests.
 pub fn draw_with_table(seed: u32) -> Sketch {
+  var sketch = draw_joined(seed)
+  loop {
+    _ = survey.parse(sketch.text()) catch e {
+      (list, rest) = e.message.cut('[')
+      at = rest?.cut(']').0.to_int() else panic("{e.message}")
+      if list == "wheelchair_spaces" {
+        _ = sketch.wheelchair_spaces.remove(at)
+      } else {
+        expect list == "aisles" and e.message.contains(" no way ")
+        _ = sketch.aisles.remove(at)
+        _ = sketch.exits.remove(at)
+      }
+
+      continue
+    }
+
+    return sketch
+  }
+}
+
+// The same room as `draw` gives, with a table and with more aisles and pillars. Each aisle has a
+// doorway of its own, and any wheelchair space meets one. Some of them have no way out.
+pub fn draw_joined(seed: u32) -> Sketch {
   var sketch = Sketch { ..draw(seed), exits: [], wheelchair_spaces: [] }, pen = Pen(seed)
   pen.rng = random.new(~seed)
 
   (left, right) = (pen.near(700, 500, 500), pen.near(6300, 500, 500))
-  (across, width) = (pen.near(1000, 3000, 1000), pen.length(450, 1000))
+  (across, width) = (pen.near(1000, 3000, 1000), pen.length(650, 1200))
   extras: List<Area> = [
     :rectangle(left, (left.0 + width, left.1 + pen.length(3000, 6000))),
     :rectangle(right, (right.0 + width, right.1 + pen.length(3000, 6000))),
@@ -161,15 +185,15 @@ pub fn draw_with_table(seed: u32) -> Sketch {
   ]
 
   for aisle in replace(edit sketch.aisles, []) + extras.filter(_ => pen.rng.chance(0.6)) {
-    for corner in aisle.figure().corners {
-      // With this corner inside the room, neither the aisle nor its doorway is refused as outside.
-      (x, y) = (corner.x, corner.y)
-      around = Rect { left: x - 1, right: x + 200, front: y - 1, back: y + 1 }
-      if not measure.keeps_away(around, sketch.floor().outline, 0, inside: true) { continue }
-
+    // With its middle in the room, neither the aisle nor its doorway is refused as outside.
+    corners = aisle.figure().corners
+    (x, y) = (corners.sum(at => at.x) / corners.size, corners.sum(at => at.y) / corners.size)
+    around = Rect { left: x - 400, right: x + 400, front: y - 1, back: y + 1 }
+    doorway = Exit { line: ((around.left, y), (around.right, y)) }
+    if measure.keeps_away(around, sketch.floor().outline, 0, inside: true)
+        and not measure.keeps_away(around, aisle.figure(), 0) {
       sketch.aisles.push(aisle)
-      sketch.exits.push(Exit { line: ((x, y), (x + 200, y)) })
-      break
+      sketch.exits.push(doorway)
     }
   }
 

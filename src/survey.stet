@@ -9,6 +9,7 @@ import ./job { Job, Sections, Spacing }
 import ./room { Feature, Kind, Room }
 import ./runs { Entry }
 import ./shape { Shape }
+import ./ways
 
 const min_aisle_width = 450
 const min_wheelchair_side = 750
@@ -87,6 +88,7 @@ pub fn parse(source: [u8]) -> Job {
 
   check_aisle_widths(survey.aisles, room)
   check_wheelchair_sizes(room)
+  if survey.way_out is not none { check_ways(room) }
 
   Job {
     room,
@@ -145,6 +147,14 @@ fn check_wheelchair_sizes(room: Room) {
       fail invalid(path_of(room, at), "has a side of less than {min_wheelchair_side} mm")
     }
   }
+}
+
+fn check_ways(room: Room) {
+  at = ways.first_without_way(room) else return
+  fail invalid(
+    path_of(room, at),
+    "has no way to a doorway, from all or part of it. A way has to be over {ways.diameter} mm wide",
+  )
 }
 
 // Where the survey lists the room's feature at this position.

@@ -351,7 +351,12 @@ test "aisles lead out through a chain in any order, but not just by meeting each
   chain = `"aisles": [{"rectangle": [[500, 5000], [3000, 5900]]}, `
     + `{"circle": {"at": [3500, 5500], "diameter": 1000}}, `
     + `{"rectangle": [[4025, 5000], [5225, 5900]]},`
-  expect way_out_verdict(`"aisles": [`, chain) == "accepted"
+  square = `{"rectangle": [[3000, 5000], [4000, 6000]]}`
+  circle = `{"circle": {"at": [3500, 5500], "diameter": 1000}}`
+  expect way_out_verdict(`"aisles": [`, chain.replace(circle, square)) == "accepted"
+
+  // The circle meets its neighbours, but only at a point.
+  expect way_out_verdict(`"aisles": [`, chain).starts_with("aisles[0]: has no way to a doorway")
 
   // In the last of these, the aisle is left just 1 mm wide.
   (end, moved, without_table) = each(
@@ -378,14 +383,23 @@ test "an aisle has to meet a doorway's line, and not just its clearance" {
     == "exits[1]: meets no aisle" + how_near
 }
 
-test "with a table, a survey is refused just if something measures as cut off" (seed: u32) {
-  var drawn = sketch.draw_with_table(seed), rng = random.new(seed)
-  expect refused_item(drawn) is none
+// The item that's refused before any way is looked for.
+fn cut_off_item(drawn: Sketch) -> Text? {
+  _ = parse(drawn.text()) catch e {
+    if not e.message.contains(" no way ") { return e.message.cut(':').0 }
+  }
+
+  none
+}
+
+test "with a table, an item is refused as cut off just if it measures so" (seed: u32) {
+  var drawn = sketch.draw_joined(seed), rng = random.new(seed)
+  expect cut_off_item(drawn) is none
 
   // Some aisles now have to lead out through others, and then some doorways lose their aisles.
   drawn.exits.retain(_ => rng.chance(0.6))
-  expect refused_item(drawn) == model.first_cut_off(drawn)
+  expect cut_off_item(drawn) == model.first_cut_off(drawn)
 
   drawn.aisles.retain(_ => rng.chance(0.7))
-  expect refused_item(drawn) == model.first_cut_off(drawn)
+  expect cut_off_item(drawn) == model.first_cut_off(drawn)
 }

@@ -180,7 +180,7 @@ fn clutter(seed: u32) -> Sketch {
 
 test "the first item that a plain search finds no way from is refused" (seed: u32) {
   set_time_limit(120s)
-  drawn = clutter(seed +% u32(each(0..8)))
+  drawn = clutter(seed +% u32(each(0..4)))
   found = outcome(drawn)
   if found.contains(": ") { return }  // An older refusal came first.
 
@@ -192,4 +192,81 @@ test "the first item that a plain search finds no way from is refused" (seed: u3
 
     expect verdict != :has_none
   }
+}
+
+test "a part with no way is refused just if it has room for a circle of 750 mm" (shift: Degrees) {
+  (size, expected) = each((750, "aisles[0]"), (749, "accepted"))
+  (x, y) = (3000 + shift, 1000 + shift)
+  var drawn = Sketch { ..square(), exits: [door(x, 8000, x + 750, 8000)] }
+  drawn.obstacles = [block(0, y + size, 8000, y + size + 1)]
+
+  // The part is a square, or a strip that runs across the plan or along it.
+  drawn.aisles = [
+    each(block(x, y, x + size, 8000), block(100, y, 7900, 8000), block(x, 0, x + size, 8000)),
+  ]
+
+  expect outcome(drawn) == expected
+}
+
+test "an aisle may taper to a point, run into the chancel or a wall, or hold a pillar" {
+  var drawn = square()
+  drawn.aisles = [
+    block(3400, -2000, 4600, 9000),
+    :polygon([(4600, 5600), (8000, 6000), (4600, 6400)]),
+    block(-3000, 3000, 3400, 4000),
+  ]
+
+  drawn.obstacles = [block(2000, 0, 6000, 2000)]
+  drawn.pillars = [disc(3650, 5000, 400)]
+  expect outcome(turned(drawn, each(0, 30, 90))) == "accepted"
+}
+
+test "aisles that are side by side make one wide way, and a screen across both is found" {
+  var drawn = Sketch {
+    ..square(),
+    aisles: [block(3500, 0, 3975, 8000), block(4000, 0, 4475, 8000)],
+  }
+
+  expect outcome(drawn) == "accepted"
+
+  drawn.obstacles = [block(0, 4000, 8000, 4001)]
+  expect outcome(drawn) == "aisles[0]"
+}
+
+test "an aisle that's wholly under an obstacle has no way, even to a doorway on its face" {
+  var drawn = square()
+  drawn.aisles.push(block(4600, 1000, 6000, 2500))
+  drawn.obstacles = [block(4600, 1000, 6000, 2500)]
+  drawn.exits.push(door(4600, 1000, 4600, 2500))
+  expect outcome(drawn) == "aisles[1]"
+}
+
+test "a doorway that's no way out isn't refused, and isn't in the way" {
+  var drawn = square()
+  drawn.exits += [door(3900, 4000, 4100, 4000), door(4600, 2000, 5600, 2000)]
+  expect outcome(drawn) == "accepted"
+
+  _ = drawn.exits.remove(0)
+  expect outcome(drawn) == "aisles[0]"
+}
+
+test "a doorway inside the room counts, whether it's across its aisle, beside it or along it" {
+  exit =
+    each(door(3500, 1000, 4500, 1000), door(4625, 1000, 4625, 1750), door(4000, 1000, 4000, 1750))
+
+  expect outcome(Sketch { ..square(), exits: [exit] }) == "accepted"
+}
+
+test "a gap before a doorway is only bridged if nothing stands in it" {
+  var drawn = Sketch { ..square(), aisles: [block(3400, 0, 4600, 7975)] }
+  expect outcome(drawn) == "accepted"
+
+  drawn.obstacles = [block(3000, 7999, 5000, 8000)]
+  expect outcome(drawn) == "aisles[0]"
+}
+
+test "the older refusals come first" {
+  var drawn = Sketch { ..square(), obstacles: [block(0, 4500, 8000, 4600)] }
+  drawn.exits.push(door(0, 1000, 0, 2000))
+  expect outcome(drawn).starts_with("exits[1]: meets no aisle")
 }

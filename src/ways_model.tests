@@ -7,27 +7,29 @@ import ./sketch { Sketch }
 
 const cell = 25
 
-// A grid can't be exact, so there's one circle that's sure to count, and one that's sure not to.
-const large = 351.0
-const small = 275.0
+// A grid can't be exact, so there's one search whose ways have to count, and one that misses none
+// that may. Each has its circle's radius, and half of the widest gap that it bridges.
+data Search { radius: F64, half_gap: F64 }
+
+const strict = Search { radius: 351.0, half_gap: 12.501 }
+const lenient = Search { radius: 275.0, half_gap: 12.7 }
 
 pub type Verdict = has_way | has_none | too_near_to_tell
 
 // Each aisle's place in the survey, and what's found of it.
 pub fn verdicts(drawn: Sketch) -> List<(Text, Verdict)> {
   aisles = drawn.aisles.map(aisle => aisle.figure())
-  grid = Grid(drawn, aisles)
-  (surely, maybe) = (grid.reached_by(large), grid.reached_by(small))
+  (tight, loose) = (Grid(drawn, aisles, strict), Grid(drawn, aisles, lenient))
+  (surely, maybe) = (tight.reached(), loose.reached())
 
   List.filled_by(aisles.size, at => {
-    gaps = grid.room.map((place, _) => (place, distance(aisles[at], place)))
-    inside = gaps.filter(((_, gap)) => gap <= 0.0).map(((place, _)) => place)
-    near = gaps.filter(((_, gap)) => gap <= 80.0).map(((place, _)) => place)
+    near = loose.room.keys().filter(place => distance(aisles[at], place) <= 80.0)
+    inside = near.filter(place => distance(aisles[at], place) <= 0.0)
 
-    is_good = inside.any(place => surely.has(place))
-      and near.all(place => surely.has(place) or grid.room[place] < 355.0)
+    is_good = inside.any(place => surely.has(place) and tight.room[place] >= strict.radius)
+      and near.all(place => surely.has(place) or loose.room[place] < 355.0)
     is_bad = not near.any(place => maybe.has(place))
-      or inside.any(place => not maybe.has(place) and grid.room[place] > 376.0)
+      or inside.any(place => not maybe.has(place) and tight.room[place] > 376.0)
     ("aisles[{at}]", verdict(is_good, is_bad))
   })
 }
@@ -36,7 +38,9 @@ fn verdict(is_good: Bool, is_bad: Bool) -> Verdict {
   if is_good { :has_way } else if is_bad { :has_none } else { :too_near_to_tell }
 }
 
-fn distance(figure: Figure, place: Point) -> F64 { figure.distance_from(F64(place.x), F64(place.y)) }
+fn distance(figure: Figure, place: Point) -> F64 {
+  figure.distance_from(F64(place.x), F64(place.y))
+}
 
 // At a doorway, a post that's no more than `sill` short of the line isn't in the way.
 data Post { x: F64, y: F64, radius: F64, sill: F64 }
@@ -73,13 +77,14 @@ fn border(figure: Figure, offset: F64) -> List<(F64, F64)> {
 }
 
 type Grid {
+  radius: F64,
   posts: List<Post>,
   doorways: List<Figure>,
   room: Map<Point, F64>,  // for each cell of the floor, the largest radius that fits, up to 400
 }
 
 // The circle keeps to these figures.
-fn Grid.new(drawn: Sketch, floors: [Figure]) -> Grid {
+fn Grid.new(drawn: Sketch, floors: [Figure], search: Search) -> Grid {
   outline = drawn.floor().outline
   solids = (drawn.pillars + drawn.obstacles).map(area => area.figure())
 
@@ -88,9 +93,9 @@ fn Grid.new(drawn: Sketch, floors: [Figure]) -> Grid {
     posts.push(Post { x, y, radius: 0.0, sill: 0.75 })
   }
 
-  for (x, y) in floors.flat_map(floor => border(floor, 12.6)) {
-    if floors.all(floor => floor.distance_from(x, y) > 12.55) {
-      posts.push(Post { x, y, radius: 12.6, sill: 12.5 })
+  for (x, y) in floors.flat_map(floor => border(floor, search.half_gap + 0.001)) {
+    if floors.all(floor => floor.distance_from(x, y) > search.half_gap) {
+      posts.push(Post { x, y, radius: search.half_gap, sill: search.half_gap })
     }
   }
 
@@ -106,20 +111,24 @@ fn Grid.new(drawn: Sketch, floors: [Figure]) -> Grid {
       if not is_floor { continue }
 
       var most = 400.0
-      for post in level { most = min(most, post.room_at(place)) }
+      for post in level {
+        if (post.x - F64(x)).abs() < 420.0 { most = min(most, post.room_at(place)) }
+      }
+
       room[place] = most
     }
   }
 
-  Grid { posts, doorways: drawn.doorways().map(doorway => doorway.figure()), room }
+  doorways = drawn.doorways().map(doorway => doorway.figure())
+  Grid { radius: search.radius, posts, doorways, room }
 }
 
-// The cells from which a circle of this radius gets out.
-fn Grid.reached_by(self, radius: F64) -> Set<Point> {
+// The cells from which the circle gets out.
+fn Grid.reached(self) -> Set<Point> {
   var passable = Set<Point>(), reached = Set<Point>(), to_follow = List<Point>()
   for place, room in @room {
-    left_to_go = @doorways.filter_map(doorway => @depth_in(doorway, place, radius)).min()
-    if room >= radius or left_to_go is not none { passable.add(place) }
+    left_to_go = @doorways.filter_map(doorway => @depth_in(doorway, place)).min()
+    if room >= @radius or left_to_go is not none { passable.add(place) }
     if left_to_go is some(depth) and depth <= 55.0 { to_follow.push(place) }
   }
 
@@ -136,17 +145,17 @@ fn Grid.reached_by(self, radius: F64) -> Set<Point> {
 }
 
 // If the circle is partway through this doorway, how far its centre still is from the line.
-fn Grid.depth_in(self, doorway: Figure, place: Point, radius: F64) -> F64? {
+fn Grid.depth_in(self, doorway: Figure, place: Point) -> F64? {
   [from, to] = doorway.corners else panic("a doorway has two ends")
   (dx, dy) = (F64(to.x - from.x), F64(to.y - from.y))
   (px, py, width) = (F64(place.x - from.x), F64(place.y - from.y), dx.hypot(dy))
   (along, depth) = ((px * dx + py * dy) / width, (py * dx - px * dy) / width)
-  if depth.abs() > radius + 50.0 or not (0.0 <= along <= width) { return none }
-  if min(along, width - along).hypot(depth) < radius { return none }
+  if depth.abs() > @radius + 50.0 or not (0.0 <= along <= width) { return none }
+  if min(along, width - along).hypot(depth) < @radius { return none }
 
   side = if depth < 0.0 { -1.0 } else { 1.0 }
   fits = @posts.all(post => {
-    post.room_at(place) >= radius
+    post.room_at(place) >= @radius
       or side * ((post.y - F64(from.y)) * dx - (post.x - F64(from.x)) * dy) / width <= post.sill
   })
 

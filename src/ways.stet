@@ -1,0 +1,114 @@
+// Finds the aisles that nobody could get out of, by sliding a circle from them to the doorways.
+import ./barriers { Barriers }
+import ./geometry { Rect }
+import ./room { Room }
+import ./shape { Shape }
+import ./strokes { Frame, Place, Span, Stroke }
+import ./sweep { Lane, Sweep, pitch }
+
+pub const diameter = 600  // of the circle that has to get out
+const radius = diameter / 2
+
+// A part of an aisle needs a way if it has room for a circle of this radius.
+const roomy_radius = 375
+
+// The position of the first feature that's an aisle with no way, or with a roomy part that has
+// none.
+pub fn first_without_way(room: Room) -> Int? {
+  barriers = Barriers(room)
+  chart = Chart(room, barriers)
+  room.features.find_where(feature => feature.kind == :aisle and not chart.serves(feature.shape))
+}
+
+// Where the circle can go in the aisles.
+type Chart { swept: Sweep, ways_out: Set<Int>, stranded: List<Lane>, barriers: List<Stroke> }
+
+fn Chart.new(room: Room, barriers: Barriers) -> Chart {
+  all = barriers.all()
+  swept = Sweep(all, room.outline.bounds, radius)
+  thresholds = room.shapes_of(:exit).flat_map(doorway => thresholds_of(doorway, barriers))
+  at_doorways = Set.of(thresholds.filter_map(place => swept.region_at(place)))
+
+  // No region crosses a barrier, so one place tells whether it's in the aisles or somewhere else.
+  var is_aisle = Map<Int, Bool>(), ways_out = Set<Int>(), stranded = List<Lane>()
+  for lane in swept.lanes {
+    if not is_aisle.get_or_insert_by(lane.region, () => is_open_aisle(lane.middle(), room)) {
+      continue
+    }
+
+    if at_doorways.has(lane.region) { ways_out.add(lane.region) } else { stranded.push(lane) }
+  }
+
+  Chart { swept, ways_out, stranded, barriers: all }
+}
+
+fn is_open_aisle(place: Place, room: Room) -> Bool {
+  spot = Shape([place.rounded()])
+  room.features.any(feature => feature.kind == :aisle and feature.shape.meets(spot, pitch))
+    and room.outline.meets(spot, 0)
+    and not room.features.any(
+      feature => feature.kind is :pillar | :obstacle and feature.shape.meets(spot, 0)
+    )
+}
+
+// Places from which the circle can pass through the doorway, on either side of it. It has half a
+// pitch to spare at each, so that a sweep in any direction has a region there.
+fn thresholds_of(doorway: Shape, barriers: Barriers) -> List<Place> {
+  depth = roomy_radius + pitch
+  near = barriers.near(doorway.bounds.grown(2 * depth))
+
+  // The circle is through once its centre is on the line, since that's where it's widest.
+  var places = List<Place>()
+  for edge in doorway.edges {
+    line = Stroke.of(edge)
+    frame = Frame.along(line)
+    jambs = [line.from, line.to].map(end => frame.view_of(Stroke { from: end, to: end }))
+    window = Rect { left: 0, right: strokes.nearest(line.length()), front: 0, back: depth }
+    approach = Sweep(near.before(frame) + jambs, window, radius)
+    through = Set.of(approach.lanes_between(0, 0).map(lane => lane.region))
+
+    whole = near.all().map(barrier => frame.view_of(barrier))
+    for lane in approach.lanes {
+      if not through.has(lane.region) { continue }
+
+      for span in strokes.free_spans(whole, F64(lane.y), lane.span, F64(radius + pitch / 2)) {
+        places.push(frame.to_plan(span.middle(), F64(lane.y)))
+      }
+    }
+  }
+
+  places
+}
+
+fn Chart.serves(self, aisle: Shape) -> Bool {
+  bounds = aisle.bounds.grown(pitch)
+  lanes = @swept.lanes_between(bounds.front, bounds.back)
+  lanes.any(lane => @ways_out.has(lane.region) and is_in(aisle, lane.span, F64(lane.y)))
+    and not @stranded.any(lane => is_in(aisle, lane.span, F64(lane.y)) and @is_roomy(lane, aisle))
+}
+
+// A circle is in an aisle if its centre is. That may be between two lines, or in a bridged gap.
+fn is_in(aisle: Shape, span: Span, y: F64) -> Bool {
+  ends = [span.left, span.right].map(x => Place { x, y }.rounded())
+  aisle.bounds.grown(pitch).overlaps(Rect.around(ends)) and aisle.meets(Shape(ends), pitch)
+}
+
+fn Chart.is_roomy(self, lane: Lane, aisle: Shape) -> Bool {
+  ends = [lane.span.left, lane.span.right].map(x => Place { x, y: F64(lane.y) }.rounded())
+  around = Rect.around(ends).grown(roomy_radius + pitch)
+  near = @barriers.filter(barrier => barrier.may_touch(around))
+  has_room(near, aisle, lane.span, F64(lane.y), F64(pitch) / 2.0)
+}
+
+// Whether the roomy circle fits in the aisle, with its centre level with the span and within
+// `slack` of `y`. If it does, one that's smaller by the slack fits at `y`. So this halves the slack
+// wherever that one fits, until it's too small to matter.
+fn has_room(barriers: [Stroke], aisle: Shape, within: Span, y: F64, slack: F64) -> Bool {
+  strokes.free_spans(barriers, y, within, F64(roomy_radius) - slack).any(span => {
+    half = slack / 2.0
+    is_in(aisle, span, y)
+      and (slack < 0.2
+        or has_room(barriers, aisle, span, y - half, half)
+        or has_room(barriers, aisle, span, y + half, half))
+  })
+}
