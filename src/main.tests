@@ -829,6 +829,23 @@ test "an aisle that only touches one end of its doorway is refused" with scenari
   check_refused(drawn, "aisles[0]")
 }
 
+test "a wheelchair space that only touches its aisle at a corner is refused" with scenarios {
+  var drawn = Sketch { ..square, wheelchair_spaces: [:rectangle((2500, 1600), (3400, 3000))] }
+  drawn.aisles = [
+    :rectangle((3400, 3000), (4600, 8000)),
+    :rectangle((7000, 0), (8000, 8000)),
+    :rectangle((3400, 7200), (8000, 8000)),
+  ]
+
+  check_refused(drawn, "wheelchair_spaces[0]")
+}
+
+test "a wheelchair space that's behind a thin screen is refused" with scenarios {
+  var drawn = Sketch { ..square, wheelchair_spaces: [:rectangle((2480, 1600), (3380, 3000))] }
+  drawn.obstacles = [:rectangle((3380, 1000), (3400, 4000))]
+  check_refused(drawn, "wheelchair_spaces[0]")
+}
+
 // Gives the command a random survey's text, without a `way_out` table and with one.
 fn check_report(seed: u32, check: fn(Sketch, Printout)) {
   check_report_of(
