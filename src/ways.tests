@@ -1,5 +1,6 @@
 // These tests give the reader whole surveys, and look at what it refuses.
 import random
+import ./measure
 import ./sketch { Area, Circle, Exit, Position, Sketch }
 import ./survey
 import ./ways_model
@@ -139,7 +140,35 @@ test "a way of 700 mm counts and one under 590 mm doesn't, whatever pinches it" 
   expect outcome(turned(pinched(pinch, too_narrow), degrees)) == "aisles[0]"
 }
 
-// A room of 4 m square, whose aisles and doorways meet in all sorts of ways.
+// The square room, with a wheelchair space whose only way onto the aisle is this wide.
+fn with_pinched_space(kind: Int, width: Int, gap: Int) -> Sketch {
+  var drawn = Sketch { ..square(), wheelchair_spaces: [block(2500 - gap, 1600, 3400 - gap, 3000)] }
+  y = 3000 - width
+  match kind {
+    0 => drawn.aisles = [block(3400, y, 4600, 8000)]
+    1 => drawn.obstacles = [block(3400, 1000, 3401, y), block(3400, 3000, 3401, 3500)]
+    else => drawn.aisles = [
+      :polygon([
+        (3426 - gap, 0),
+        (4600, 0),
+        (4600, 8000),
+        (3400, 8000),
+        (3400, y),
+        (3426 - gap, y),
+      ]),
+    ]
+  }
+
+  drawn
+}
+
+test "a wheelchair space needs as wide a way onto its aisle" (too_narrow: TooNarrow) {
+  (kind, gap) = (each(0..3), each(0, 25))
+  expect outcome(with_pinched_space(kind, each(700, 750), gap)) == "accepted"
+  expect outcome(with_pinched_space(kind, too_narrow, gap)) == "wheelchair_spaces[0]"
+}
+
+// A room of 4 m square, whose aisles, doorways and wheelchair space meet in all sorts of ways.
 fn clutter(seed: u32) -> Sketch {
   var rng = random.new(seed)
   (left, width) = (1200 + rng.below(400), 700 + rng.below(700))
@@ -175,7 +204,23 @@ fn clutter(seed: u32) -> Sketch {
   }
 
   rng.shuffle(edit drawn.aisles)
-  if rng.chance(0.5) { turned(drawn, rng.below(360)) } else { drawn }
+  if rng.chance(0.5) { drawn = turned(drawn, rng.below(360)) }
+
+  // A wheelchair space is slid sideways until it meets an aisle, if there's room for it there.
+  (y, size, step) =
+    (drawn.outline[2].1 / 2 - rng.below(2000), 750 + rng.below(300), 1 + rng.below(25))
+  for x in -6000..6000 by step {
+    space = block(x, y, x + size, y + 1000)
+    if not drawn.aisles.any(aisle => measure.meet(aisle.figure(), space.figure())) { continue }
+
+    if drawn.floor().allows_wheelchair(Rect.around(space.figure().corners)) {
+      drawn.wheelchair_spaces.push(space)
+    }
+
+    break
+  }
+
+  drawn
 }
 
 test "the first item that a plain search finds no way from is refused" (seed: u32) {
@@ -269,4 +314,24 @@ test "the older refusals come first" {
   var drawn = Sketch { ..square(), obstacles: [block(0, 4500, 8000, 4600)] }
   drawn.exits.push(door(0, 1000, 0, 2000))
   expect outcome(drawn).starts_with("exits[1]: meets no aisle")
+}
+
+test "no way leads through a wheelchair space, from another space or from an aisle" {
+  var drawn = Sketch { ..square(), aisles: [block(3400, 3000, 4600, 8000)] }
+  drawn.wheelchair_spaces = [block(2500, 3000, 3400, 4400), block(2500, 1600, 3400, 3000)]
+  expect outcome(drawn) == "wheelchair_spaces[1]"
+
+  // This aisle has a wide side on each space, and a corner on the other aisle.
+  drawn.wheelchair_spaces[1] = block(3400, 1600, 4300, 3000)
+  drawn.aisles.push(block(2500, 1600, 3400, 3000))
+  expect outcome(drawn) == "aisles[1]"
+}
+
+test "a wheelchair space may lead straight across a strip of aisle to a doorway" {
+  var drawn = Sketch { ..square(), wheelchair_spaces: [block(1000, 6000, 1900, 7550)] }
+  drawn.aisles.push(block(0, 7550, 4600, 8000))
+  expect outcome(drawn) == "wheelchair_spaces[0]"
+
+  drawn.exits.push(door(1000, 8000, 1900, 8000))
+  expect outcome(drawn) == "accepted"
 }

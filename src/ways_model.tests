@@ -16,9 +16,28 @@ const lenient = Search { radius: 275.0, half_gap: 12.7 }
 
 pub type Verdict = has_way | has_none | too_near_to_tell
 
-// Each aisle's place in the survey, and what's found of it.
+// The name of each aisle and then each wheelchair space, and what's found of it.
 pub fn verdicts(drawn: Sketch) -> List<(Text, Verdict)> {
   aisles = drawn.aisles.map(aisle => aisle.figure())
+  var found = aisle_verdicts(drawn, aisles)
+  for at, area in drawn.wheelchair_spaces {
+    space = area.figure()
+    [is_good, is_possible] = [strict, lenient].map(search => {
+      grid = Grid(drawn, aisles + [space], search)
+      grid.reached().any(place => is_well_inside(place, space))
+    }) else panic("there are two searches")
+
+    found.push(("wheelchair_spaces[{at}]", verdict(is_good, not is_possible)))
+  }
+
+  found
+}
+
+fn is_well_inside(place: Point, space: Figure) -> Bool {
+  measure.keeps_away(Rect.around([place]).grown(351), space, 0, inside: true)
+}
+
+fn aisle_verdicts(drawn: Sketch, aisles: [Figure]) -> List<(Text, Verdict)> {
   (tight, loose) = (Grid(drawn, aisles, strict), Grid(drawn, aisles, lenient))
   (surely, maybe) = (tight.reached(), loose.reached())
 
