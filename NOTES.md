@@ -30,8 +30,8 @@ Of the survey itself:
 
 14. No plan is printed with an aisle under 450 mm wide, or a wheelchair space under 750 mm on either
     side.
-15. With `way_out`, no plan is printed if an aisle, or any part of one that's 750 mm wide, has no way
-    to a doorway that's even 450 mm wide.
+15. With `way_out`, no plan is printed if an aisle, any part of one that's 750 mm wide, or a
+    wheelchair space has no way to a doorway that's even 450 mm wide.
 
 ## Other rules
 - The `overlength` counts toward the delivery limit, since a section is cut after it has come through

@@ -29,6 +29,18 @@ pub fn Barriers.new(room: Room) -> Barriers {
   }
 }
 
+// The barriers for a circle that may use this wheelchair space, as well as the room's aisles.
+pub fn Barriers.opened_to(self, space: Shape, room: Room) -> Barriers {
+  bounds = space.bounds.grown(aisles.tolerance)
+  (floors, opened) = (room.shapes_of(:aisle), [space])
+  var borders = border_of(space).flat_map(line => outside(line, floors))
+  for border in @borders {
+    if border.may_touch(bounds) { borders += outside(border, opened) } else { borders.push(border) }
+  }
+
+  Barriers { ..self, borders }
+}
+
 fn sides_of(shape: Shape) -> List<Stroke> { shape.edges.map(edge => Stroke.of(edge, shape.radius)) }
 
 fn border_of(floor: Shape) -> List<Stroke> {

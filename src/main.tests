@@ -846,6 +846,134 @@ test "a wheelchair space that's behind a thin screen is refused" with scenarios 
   check_refused(drawn, "wheelchair_spaces[0]")
 }
 
+test "ways of exactly 750 mm count, and an aisle may taper to a point" with scenarios {
+  var drawn = Sketch { ..square, exits: [Exit { line: ((3850, 8000), (4850, 8000)) }] }
+  drawn.aisles.push(:polygon([(4600, 5600), (8000, 6000), (4600, 6400)]))
+  drawn.wheelchair_spaces = [:rectangle((2625, 1600), (3375, 2350))]
+  drawn.obstacles = [:rectangle((0, 4500), (3625, 4600)), :rectangle((4375, 4500), (8000, 4600))]
+  drawn.pillars = [:circle(sketch.Circle { at: (3650, 3200), diameter: 400 })]
+  check_prints(drawn, """
+    FLOOR PLAN
+    The front is at the top. A character is about 177 mm wide and 450 mm deep.
+
+    ##############################################
+    #                   ......                   #
+    #                   ......                   #
+    # [=======|========]......[========|=======] #
+    #              WWWWW......                   #
+    #              WWWWW......[========|=======] #
+    #              WWWWW......                   #
+    # [=======|=======]OOOO...[========|=======] #
+    #                  OOOO...                   #
+    # [=======|========]......[========|=======] #
+    #XXXXXXXXXXXXXXXXXXXX....XXXXXXXXXXXXXXXXXXXX#
+    #XXXXXXXXXXXXXXXXXXXX....XXXXXXXXXXXXXXXXXXXX#
+    #                   ......                   #
+    # [=======|========]........................ #
+    #                   .........................#
+    # [=======|========].......[=======|=======] #
+    #                   ......                   #
+    # [=======|========]......[========|=======] #
+    ######################EEEEEE##################
+
+    [==|==] pew, with a joint   . aisle   W wheelchair space   E exit
+    O pillar   X obstacle   # wall
+
+    SEAT COUNT
+    72 seats in 12 pews, and 1 wheelchair space
+    7 rows at a spacing of 900 mm
+    Way out: 400 mm legroom, at most 9 seats to one aisle or 18 between two
+    5 seats given up for the way out
+
+    WORKSHOP LIST
+    Make  Part
+      24  3-seat section, 1500 mm long, supported at 750
+      36  support
+      12  left end
+      12  right end
+
+    PEWS
+    x and y are the front left corner. Supports are measured from inside the left end.
+    Pew     x     y  Length  Seats  Sections     Supports at
+    1.1   300  1000    3100      6  1500 + 1500  750, 1500, 2250
+    1.2  4600  1000    3100      6  1500 + 1500  750, 1500, 2250
+    2.1  4600  1900    3100      6  1500 + 1500  750, 1500, 2250
+    3.1   300  2800    3100      6  1500 + 1500  750, 1500, 2250
+    3.2  4600  2800    3100      6  1500 + 1500  750, 1500, 2250
+    4.1   300  3700    3100      6  1500 + 1500  750, 1500, 2250
+    4.2  4600  3700    3100      6  1500 + 1500  750, 1500, 2250
+    5.1   300  5500    3100      6  1500 + 1500  750, 1500, 2250
+    6.1   300  6400    3100      6  1500 + 1500  750, 1500, 2250
+    6.2  4600  6400    3100      6  1500 + 1500  750, 1500, 2250
+    7.1   300  7300    3100      6  1500 + 1500  750, 1500, 2250
+    7.2  4600  7300    3100      6  1500 + 1500  750, 1500, 2250
+
+    """)
+}
+
+test "without a table, an aisle may be 450 mm wide and have a screen across it" with scenarios {
+  var drawn = Sketch { ..square, aisles: [:rectangle((3775, 0), (4225, 8000))], way_out: none }
+  drawn.obstacles = [:rectangle((0, 4500), (8000, 4600))]
+  drawn.sections.overlength = 40
+  check_prints(drawn, """
+    FLOOR PLAN
+    The front is at the top. A character is about 177 mm wide and 450 mm deep.
+
+    ##############################################
+    #[=====|=======|=====]..[=====|=======|=====]#
+    #                     ..                     #
+    #[=====|=======|=====]..[=====|=======|=====]#
+    #                     ..                     #
+    #[=====|=======|=====]..[=====|=======|=====]#
+    #                     ..                     #
+    #[=====|=======|=====]..[=====|=======|=====]#
+    #                     ..                     #
+    #[=====|=======|=====]..[=====|=======|=====]#
+    #XXXXXXXXXXXXXXXXXXXXXXXXXXXXXXXXXXXXXXXXXXXX#
+    #                     ..                     #
+    #                     ..                     #
+    #[=====|=======|=====]..[=====|=======|=====]#
+    #                     ..                     #
+    #[=====|=======|=====]..[=====|=======|=====]#
+    #                     ..                     #
+    ####################EEEEEE####################
+
+    [==|==] pew, with a joint   . aisle   W wheelchair space   E exit
+    O pillar   X obstacle   # wall
+
+    SEAT COUNT
+    98 seats in 14 pews, and 0 wheelchair spaces
+    7 rows at a spacing of 900 mm
+
+    WORKSHOP LIST
+    Make  Part
+      14  3-seat section, 1540 mm long, cut to 1500 on site, supported at 750
+      28  2-seat section, 1040 mm long, cut to 1000 on site
+      42  support
+      14  left end
+      14  right end
+
+    PEWS
+    x and y are the front left corner. Supports are measured from inside the left end.
+    Pew     x     y  Length  Seats  Sections            Supports at
+    1.1   175   400    3600      7  1000 + 1500 + 1000  1000, 1750, 2500
+    1.2  4225   400    3600      7  1000 + 1500 + 1000  1000, 1750, 2500
+    2.1   175  1300    3600      7  1000 + 1500 + 1000  1000, 1750, 2500
+    2.2  4225  1300    3600      7  1000 + 1500 + 1000  1000, 1750, 2500
+    3.1   175  2200    3600      7  1000 + 1500 + 1000  1000, 1750, 2500
+    3.2  4225  2200    3600      7  1000 + 1500 + 1000  1000, 1750, 2500
+    4.1   175  3100    3600      7  1000 + 1500 + 1000  1000, 1750, 2500
+    4.2  4225  3100    3600      7  1000 + 1500 + 1000  1000, 1750, 2500
+    5.1   175  4000    3600      7  1000 + 1500 + 1000  1000, 1750, 2500
+    5.2  4225  4000    3600      7  1000 + 1500 + 1000  1000, 1750, 2500
+    6.1   175  5800    3600      7  1000 + 1500 + 1000  1000, 1750, 2500
+    6.2  4225  5800    3600      7  1000 + 1500 + 1000  1000, 1750, 2500
+    7.1   175  6700    3600      7  1000 + 1500 + 1000  1000, 1750, 2500
+    7.2  4225  6700    3600      7  1000 + 1500 + 1000  1000, 1750, 2500
+
+    """)
+}
+
 // Gives the command a random survey's text, without a `way_out` table and with one.
 fn check_report(seed: u32, check: fn(Sketch, Printout)) {
   check_report_of(

@@ -151,9 +151,11 @@ fn check_wheelchair_sizes(room: Room) {
 
 fn check_ways(room: Room) {
   at = ways.first_without_way(room) else return
+  is_aisle = room.features[at].kind == :aisle
+  missing = if is_aisle { "to a doorway, from all or part of it" } else { "out along an aisle" }
   fail invalid(
     path_of(room, at),
-    "has no way to a doorway, from all or part of it. A way has to be over {ways.diameter} mm wide",
+    "has no way {missing}. A way that's {ways.sure_width} mm wide always counts",
   )
 }
 

@@ -1,4 +1,5 @@
-// Finds the aisles that nobody could get out of, by sliding a circle from them to the doorways.
+// Finds the aisles and wheelchair spaces that nobody could get out of, by sliding a circle from
+// them to the doorways.
 import ./barriers { Barriers }
 import ./geometry { Rect }
 import ./room { Room }
@@ -6,26 +7,36 @@ import ./shape { Shape }
 import ./strokes { Frame, Place, Span, Stroke }
 import ./sweep { Lane, Sweep, pitch }
 
-pub const diameter = 600  // of the circle that has to get out
-const radius = diameter / 2
+const radius = 300  // of the circle that has to get out
+
+// The sweep may miss a way that's narrower than this.
+pub const sure_width = 2 * radius + 2 * pitch
 
 // A part of an aisle needs a way if it has room for a circle of this radius.
 const roomy_radius = 375
 
-// The position of the first feature that's an aisle with no way, or with a roomy part that has
+// The position of the first feature that has no way, or is an aisle with a roomy part that has
 // none.
 pub fn first_without_way(room: Room) -> Int? {
-  barriers = Barriers(room)
-  chart = Chart(room, barriers)
-  room.features.find_where(feature => feature.kind == :aisle and not chart.serves(feature.shape))
+  chart = Chart(room)
+  room.features.find_where(feature => match feature.kind {
+    :aisle => not chart.serves_aisle(feature.shape)
+    :wheelchair_space => not chart.serves_space(feature.shape, room)
+    :exit | :obstacle | :pillar => false
+  })
 }
 
 // Where the circle can go in the aisles.
-type Chart { swept: Sweep, ways_out: Set<Int>, stranded: List<Lane>, barriers: List<Stroke> }
+type Chart {
+  barriers: Barriers,
+  swept: Sweep,
+  ways_out: Set<Int>,    // the regions of the aisles that lead through a doorway
+  stranded: List<Lane>,  // the lanes of those that don't
+}
 
-fn Chart.new(room: Room, barriers: Barriers) -> Chart {
-  all = barriers.all()
-  swept = Sweep(all, room.outline.bounds, radius)
+fn Chart.new(room: Room) -> Chart {
+  barriers = Barriers(room)
+  swept = Sweep(barriers.all(), room.outline.bounds, radius)
   thresholds = room.shapes_of(:exit).flat_map(doorway => thresholds_of(doorway, barriers))
   at_doorways = Set.of(thresholds.filter_map(place => swept.region_at(place)))
 
@@ -39,7 +50,7 @@ fn Chart.new(room: Room, barriers: Barriers) -> Chart {
     if at_doorways.has(lane.region) { ways_out.add(lane.region) } else { stranded.push(lane) }
   }
 
-  Chart { swept, ways_out, stranded, barriers: all }
+  Chart { barriers, swept, ways_out, stranded }
 }
 
 fn is_open_aisle(place: Place, room: Room) -> Bool {
@@ -80,7 +91,7 @@ fn thresholds_of(doorway: Shape, barriers: Barriers) -> List<Place> {
   places
 }
 
-fn Chart.serves(self, aisle: Shape) -> Bool {
+fn Chart.serves_aisle(self, aisle: Shape) -> Bool {
   bounds = aisle.bounds.grown(pitch)
   lanes = @swept.lanes_between(bounds.front, bounds.back)
   lanes.any(lane => @ways_out.has(lane.region) and is_in(aisle, lane.span, F64(lane.y)))
@@ -96,7 +107,7 @@ fn is_in(aisle: Shape, span: Span, y: F64) -> Bool {
 fn Chart.is_roomy(self, lane: Lane, aisle: Shape) -> Bool {
   ends = [lane.span.left, lane.span.right].map(x => Place { x, y: F64(lane.y) }.rounded())
   around = Rect.around(ends).grown(roomy_radius + pitch)
-  near = @barriers.filter(barrier => barrier.may_touch(around))
+  near = @barriers.near(around).all()
   has_room(near, aisle, lane.span, F64(lane.y), F64(pitch) / 2.0)
 }
 
@@ -111,4 +122,26 @@ fn has_room(barriers: [Stroke], aisle: Shape, within: Span, y: F64, slack: F64) 
         or has_room(barriers, aisle, span, y - half, half)
         or has_room(barriers, aisle, span, y + half, half))
   })
+}
+
+// The circle starts in the middle of the space. By the edge of the window it has left the space
+// behind, so it has come to one of the aisles' regions, or else to a doorway.
+fn Chart.serves_space(self, space: Shape, room: Room) -> Bool {
+  Rect { left, right, front, back } = space.bounds
+  window = space.bounds.grown(roomy_radius + 2 * pitch)
+  barriers = @barriers.opened_to(space, room)
+  around = Sweep(barriers.all(), window, radius)
+  start = around.region_at(Place { x: F64(left + right) / 2.0, y: F64(front + back) / 2.0 })
+    else panic("a wheelchair space is open floor, with room for the circle")
+
+  around.lanes.any(lane => lane.region == start and @joins_way_out(lane))
+    or room.shapes_of(:exit).any(doorway => {
+      doorway.bounds.overlaps(window)
+        and thresholds_of(doorway, barriers).any(place => around.region_at(place) == start)
+    })
+}
+
+fn Chart.joins_way_out(self, lane: Lane) -> Bool {
+  @swept.lanes_between(lane.y, lane.y)
+    .any(other => other.span.overlaps(lane.span) and @ways_out.has(other.region))
 }
