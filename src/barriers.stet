@@ -50,7 +50,7 @@ fn border_of(floor: Shape) -> List<Stroke> {
 // The parts of a border that are outside all of these floors, once they're grown.
 fn outside(border: Stroke, floors: [Shape]) -> List<Stroke> {
   frame = Frame.along(border)
-  bounds = Rect.around([border.from.rounded(), border.to.rounded()]).grown(aisles.tolerance)
+  bounds = border.bounds().grown(aisles.tolerance)
 
   var sides = List<Stroke>(), near = List<Int>()
   for at, floor in floors {
@@ -87,18 +87,26 @@ pub fn Barriers.near(self, rect: Rect) -> Barriers {
 
 pub fn Barriers.all(self) -> List<Stroke> { @walls + @solids + @borders }
 
-// What's in the way of a circle that comes up to a doorway, as seen in the doorway's frame from the
-// side where y is positive. Nothing beyond the line is. Nor is the wall that the doorway is in, or
-// the end of an aisle that stops just short of it.
-pub fn Barriers.before(self, doorway: Frame) -> List<Stroke> {
+pub fn Barriers.seen_in(self, frame: Frame) -> Barriers {
+  Barriers {
+    walls: @walls.map(wall => frame.view_of(wall)),
+    solids: @solids.map(solid => frame.view_of(solid)),
+    borders: @borders.map(border => frame.view_of(border)),
+  }
+}
+
+// What's in the way of a circle that comes up to a doorway on the x axis, from the side where y is
+// positive. Nothing beyond the line is. Nor is the wall that the doorway is in, or the end of an
+// aisle that stops just short of it.
+pub fn Barriers.before_doorway(self) -> List<Stroke> {
   // Only part of a round solid may be beyond the line, so it's cut as a polygon.
   solids = @solids.flat_map(solid => {
     if solid.radius > 0.0 { strokes.circle(solid.from, solid.radius) } else { [solid] }
   })
 
-  @walls.filter_map(wall => from_level(doorway.view_of(wall), F64(aisles.tolerance) + rounding))
-    + solids.filter_map(solid => from_level(doorway.view_of(solid), rounding))
-    + @borders.filter_map(border => from_level(doorway.view_of(border), half_gap))
+  @walls.filter_map(wall => from_level(wall, F64(aisles.tolerance) + rounding))
+    + solids.filter_map(solid => from_level(solid, rounding))
+    + @borders.filter_map(border => from_level(border, half_gap))
 }
 
 // The part of the line that has at least this y.

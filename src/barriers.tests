@@ -22,9 +22,8 @@ test "a border that crosses a gap of exactly 25 mm leaves nothing in it" {
 
 test "a doorway's wall and its aisle's end aren't before it, but a pillar's near part is" {
   room = hall(4000, 4000, [block(:aisle, 0, 25, 4000, 4000), round_pillar(2000, -400, 500, 0)])
-  doorway = Frame.along(Stroke { from: Place { x: 0.0, y: 0.0 }, to: Place { x: 1.0, y: 0.0 } })
 
   // The pillar is 600 mm wide at the line. The bridge over the gap is a little narrower than the
   // aisle.
-  expect free(Barriers(room).before(doorway), 0, 300) == [(311, 1401), (2599, 3689)]
+  expect free(Barriers(room).before_doorway(), 0, 300) == [(311, 1401), (2599, 3689)]
 }

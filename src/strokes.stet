@@ -27,6 +27,13 @@ pub fn Stroke.of(edge: Edge, radius: Int = 0) -> Stroke {
   Stroke { from: Place.of(edge.from), to: Place.of(edge.to), radius: F64(radius) }
 }
 
+pub fn Stroke.level(span: Span, y: F64) -> Stroke {
+  Stroke { from: Place { x: span.left, y }, to: Place { x: span.right, y } }
+}
+
+// The bounds of its line, to the nearest millimetre.
+pub fn Stroke.bounds(self) -> Rect { Rect.around([@from.rounded(), @to.rounded()]) }
+
 pub fn Stroke.length(self) -> F64 {
   (dx, dy) = (@to.x - @from.x, @to.y - @from.y)
   (dx * dx + dy * dy).sqrt()

@@ -9,7 +9,8 @@ import ./sweep { Lane, Sweep, pitch }
 
 const radius = 300  // of the circle that has to get out
 
-// The sweep may miss a way that's narrower than this.
+// A narrower way may be missed. A sweep needs a pitch to spare, and so does the step from a
+// doorway's sweep to the room's.
 pub const sure_width = 2 * radius + 2 * pitch
 
 // A part of an aisle needs a way if it has room for a circle of this radius.
@@ -75,10 +76,11 @@ fn thresholds_of(doorway: Shape, barriers: Barriers) -> List<Place> {
     frame = Frame.along(line)
     jambs = [line.from, line.to].map(end => frame.view_of(Stroke { from: end, to: end }))
     window = Rect { left: 0, right: strokes.nearest(line.length()), front: 0, back: depth }
-    approach = Sweep(near.before(frame) + jambs, window, radius)
+    seen = near.seen_in(frame).near(window.grown(depth))
+    approach = Sweep(seen.before_doorway() + jambs, window, radius)
     through = Set.of(approach.lanes_between(0, 0).map(lane => lane.region))
 
-    whole = near.all().map(barrier => frame.view_of(barrier))
+    whole = seen.all()
     for lane in approach.lanes {
       if not through.has(lane.region) { continue }
 
@@ -95,20 +97,25 @@ fn Chart.serves_aisle(self, aisle: Shape) -> Bool {
   bounds = aisle.bounds.grown(pitch)
   lanes = @swept.lanes_between(bounds.front, bounds.back)
   lanes.any(lane => @ways_out.has(lane.region) and is_in(aisle, lane.span, F64(lane.y)))
-    and not @stranded.any(lane => is_in(aisle, lane.span, F64(lane.y)) and @is_roomy(lane, aisle))
+    and not @has_stranded_room(aisle)
 }
 
 // A circle is in an aisle if its centre is. That may be between two lines, or in a bridged gap.
 fn is_in(aisle: Shape, span: Span, y: F64) -> Bool {
-  ends = [span.left, span.right].map(x => Place { x, y }.rounded())
-  aisle.bounds.grown(pitch).overlaps(Rect.around(ends)) and aisle.meets(Shape(ends), pitch)
+  Stroke.level(span, y).may_touch(aisle.bounds.grown(pitch))
+    and aisle.meets(Shape([span.left, span.right].map(x => Place { x, y }.rounded())), pitch)
 }
 
-fn Chart.is_roomy(self, lane: Lane, aisle: Shape) -> Bool {
-  ends = [lane.span.left, lane.span.right].map(x => Place { x, y: F64(lane.y) }.rounded())
-  around = Rect.around(ends).grown(roomy_radius + pitch)
-  near = @barriers.near(around).all()
-  has_room(near, aisle, lane.span, F64(lane.y), F64(pitch) / 2.0)
+fn Chart.has_stranded_room(self, aisle: Shape) -> Bool {
+  lanes = @stranded.filter(lane => is_in(aisle, lane.span, F64(lane.y)))
+  if lanes.is_empty() { return false }
+
+  reach = roomy_radius + 3 * pitch
+  near = @barriers.near(aisle.bounds.grown(reach))
+  lanes.any(lane => {
+    around = Stroke.level(lane.span, F64(lane.y)).bounds().grown(reach)
+    has_room(near.near(around).all(), aisle, lane.span, F64(lane.y), F64(pitch) / 2.0)
+  })
 }
 
 // Whether the roomy circle fits in the aisle, with its centre level with the span and within
@@ -116,11 +123,11 @@ fn Chart.is_roomy(self, lane: Lane, aisle: Shape) -> Bool {
 // wherever that one fits, until it's too small to matter.
 fn has_room(barriers: [Stroke], aisle: Shape, within: Span, y: F64, slack: F64) -> Bool {
   strokes.free_spans(barriers, y, within, F64(roomy_radius) - slack).any(span => {
+    if slack < 0.2 { return is_in(aisle, span, y) }
+
     half = slack / 2.0
-    is_in(aisle, span, y)
-      and (slack < 0.2
-        or has_room(barriers, aisle, span, y - half, half)
-        or has_room(barriers, aisle, span, y + half, half))
+    has_room(barriers, aisle, span, y - half, half)
+      or has_room(barriers, aisle, span, y + half, half)
   })
 }
 
