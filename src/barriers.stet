@@ -63,11 +63,12 @@ fn outside(border: Stroke, floors: [Shape]) -> List<Stroke> {
     }
   }
 
-  // What's left crosses no floor's side, so its middle tells whether it's inside one.
+  // What's left crosses no floor's side, so its middle tells whether it's inside one. A mere speck
+  // has no direction, so it couldn't be cut again for a wheelchair space.
   strokes.free_spans(sides, 0.0, Span { left: 0.0, right: border.length() }, half_gap)
     .filter(span => {
       middle = frame.to_plan(span.middle(), 0.0).rounded()
-      not near.any(at => floors[at].has_inside(middle))
+      span.right - span.left > 0.001 and not near.any(at => floors[at].has_inside(middle))
     })
     .map(span => Stroke {
       ..border,
