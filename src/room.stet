@@ -85,11 +85,15 @@ spec fn Room.keeps_ways_out_open(self, rect: Rect) -> Bool {
   }
 }
 
-// Rule 14 of NOTES.md. The 750 is the README's promise, so it doesn't follow the reader's.
+// Half of rule 14 of NOTES.md. The 750 is the README's promise, so it doesn't follow the reader's.
 pub spec fn Room.has_full_size_wheelchair_spaces(self) -> Bool {
   every space in @features {
-    Rect { left, right, front, back } = space.shape.bounds
-    if space.kind == :wheelchair_space { right - left >= 750 and back - front >= 750 }
+    if space.kind == :wheelchair_space {
+      every side in space.shape.edges {
+        (dx, dy) = (side.to.x - side.from.x, side.to.y - side.from.y)
+        dx * dx + dy * dy >= 750 * 750
+      }
+    }
   }
 }
 

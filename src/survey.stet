@@ -141,9 +141,8 @@ fn check_wheelchair_sizes(room: Room) {
   claim if succeeds { room.has_full_size_wheelchair_spaces() }
 
   for at, feature in room.features {
-    bounds = feature.shape.bounds
-    shorter_side = min(bounds.width(), bounds.depth())
-    if feature.kind == :wheelchair_space and shorter_side < min_wheelchair_side {
+    if feature.kind == :wheelchair_space
+        and feature.shape.edges.any(side => side.is_shorter_than(min_wheelchair_side)) {
       fail invalid(path_of(room, at), "has a side of less than {min_wheelchair_side} mm")
     }
   }
