@@ -1,7 +1,9 @@
 # Notes
 
 ## Open questions about the spec
-None.
+- Should a part of an aisle that's under 750 mm wide need a way too? The ticket only asks it of
+  wider parts, so that an aisle can taper. So a screen across an aisle of 700 mm isn't refused, and
+  the seats behind it are counted.
 
 ## Rules that must always hold
 1. No pew stands outside the room, or in an aisle, an exit or a required clearance.
@@ -34,8 +36,8 @@ Of the survey itself:
     wheelchair space has no way to a doorway that's even 450 mm wide.
 
 ## Other rules
-- The `overlength` counts toward the delivery limit, since a section is cut after it has come through
-  the door. A survey is refused if one seat and the overlength are over the limit.
+- The `overlength` counts toward the delivery limit, since a section is cut after it has come
+  through the door. A survey is refused if one seat and the overlength are over the limit.
 - The estimator places the wheelchair spaces, and they're never moved or counted as seats.
 - Without `way_out`, a pew with no straight path to an aisle is counted, even if a screen seals it
   off. A warning names it, with its seats. A wheelchair space blocks a path too.
@@ -44,6 +46,12 @@ Of the survey itself:
 - A run's end is open only if the aisle is at the very end of its legroom or beyond it.
 - A pew goes as soon as it falls below `min_seats`, and its other seats count toward the cut. Three
   pews of 2 with a limit of 4 keep two, and not one.
+- A circle is in an aisle if its centre is, or is within 50 mm of it. The rest of it may lie in
+  other aisles, so those that are side by side make one wide way.
+- A circle has passed through a doorway once its centre is on the line, with both ends of the line
+  outside it. Those ends aren't in the way of a circle that's only going by.
+- An aisle or a wheelchair space is refused for its size after the survey's other faults, and before
+  any way is looked for.
 - All rows are straight, face one way, and share one spacing and offset, across any aisle. A
   transept needs a survey of its own.
 - Ends and supports are fitted on site, so they're outside the delivery limit.
@@ -58,7 +66,7 @@ Of the survey itself:
 - A pew with an aisle at just one end stands against it. Any other stands as near the middle of the
   room as it can. That goes for one that's shortened for the way out too.
 - A section has the fewest supports that `max_span` allows, evenly spaced.
-- A circle's odd diameter is rounded up.
+- A circle's odd diameter is rounded up, but a round aisle of 449 mm is still too narrow.
 - A survey is refused if it has an unknown field, a polygon that crosses itself, a feature whose
   bounding box and clearance are wholly outside the room, a wheelchair space that isn't on open
   floor, or a spacing under the depth plus the legroom.

@@ -146,8 +146,28 @@ Two things *meet* if they overlap, or are at most 25 mm apart in a straight line
 survey is refused if an aisle meets no doorway's line, itself or through a chain of aisles that
 meet, if an exit or a wheelchair space meets no aisle, or if no entry fits any spacing that's tried.
 
-**Aisles are taken as drawn.** Their widths, their junctions and anything standing in them are the
-estimator's to judge.
+### Getting through
+
+A *way* is a route along which a circle can slide until it passes through a doorway's line, and its
+width is the circle's diameter. It keeps to the aisles, inside the room, and off pillars and
+obstacles. Gaps of up to 25 mm are bridged, if nothing stands in them. The width counts everywhere,
+including where aisles join and at the doorway.
+
+**The limit is 600 mm.** It's measured in steps of 50 mm, so a way that's close to it may or may not
+count. One of 700 mm always does, and one under 590 mm never does.
+
+With `way_out`, if nothing else is wrong with a survey, it's refused for the first aisle that has no
+way, or has a part with room for a circle of 750 mm that has none. An aisle may still taper to a
+point, run into the chancel or a wall, or hold a pillar that leaves room to pass. Failing that, it's
+refused for the first wheelchair space with no way that begins inside it and goes directly onto an
+aisle. No other way leads through a wheelchair space.
+
+A doorway that's too narrow to be a way out, or only touches an aisle, isn't itself refused. A
+doorway inside the room still counts, whatever is beyond it.
+
+**Local minimum widths are still the estimator's to judge.** So is any part of an aisle that's too
+narrow for the circle of 750 mm. It needs no way of its own, and seats that open onto it are
+counted.
 
 ## What's proved, checked and tested
 
@@ -158,8 +178,8 @@ estimator's to judge.
 - Every wheelchair space is at least 750 mm on each side, and none is in an aisle or an exit's
   clearance.
 - With `way_out`, every aisle is joined to a doorway by aisles that meet, and every doorway and
-  wheelchair space meets an aisle. **That doesn't prove that anyone can get through.** An aisle may
-  cross a screen or a wall, a doorway may be an inner one, and touching at a corner is meeting.
+  wheelchair space meets an aisle. **That doesn't prove that anyone can get through.** The search
+  for ways is only tested.
 
 **Proved,** for every plan that's made:
 - A pew's length is exactly its counted whole seats and its two ends.
@@ -194,7 +214,9 @@ runs. If a plan didn't pass, the command would stop with a panic and print no pl
 
 **Only tested:**
 - That a valid survey is accepted, that one that's wrong in any other way is refused, and the
-  defaults.
+  defaults. That includes an aisle that's under 450 mm wide.
+- Which aisles and wheelchair spaces have a way. The tests pinch a way to known widths at any angle,
+  and compare small, cluttered rooms with a slow search on a grid.
 - Where the offsets begin, and that the rows stand at the printed spacing.
 - Finding the aisles and blockages that part runs, which seats come off a run, and where a pew
   stands in its gap.
@@ -208,4 +230,4 @@ numbers, build them from the printed workshop list, and compare them with a slow
 own geometry. Those rooms have six walls, coarse steps and at most ten features, or about twenty
 with a table. The drawings of those without one are measured too, and trimming is also tried in
 rooms of up to sixteen walls. Scripts in test/ try a cathedral, the largest room and the largest
-table, at 1 mm steps.
+table, at 1 mm steps, and the ways along 100 km of aisles.

@@ -6,7 +6,8 @@ set -eu
 aisles='{"rectangle": [[-250000, 248000], [250000, 250000]]}' pillars= spaces=
 for x in $(seq -250000 2500 247500); do
   aisles="$aisles, {\"rectangle\": [[$x, -250000], [$((x + 1200)), 248000]]}"
-  pillars="$pillars${pillars:+,}{\"circle\": {\"at\": [$((x + 250)), $((x / 2))], \"diameter\": 400}}"
+  at="[$((x + 250)), $((x / 2))]"
+  pillars="$pillars${pillars:+,}{\"circle\": {\"at\": $at, \"diameter\": 400}}"
   if [ "$x" -lt 0 ]; then
     spaces="$spaces${spaces:+,}{\"rectangle\": [[$((x + 1200)), 9000], [$((x + 2100)), 10400]]}"
   fi
