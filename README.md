@@ -121,8 +121,8 @@ counts are 1 to 10,000, and `two_aisles` is at least `one_aisle`.
 
 One entry governs the whole plan. Every pew has its legroom, or the `legroom` clearance if that's
 greater. Each entry is tried on the usual spacings and offsets, apart from spacings that are too
-tight for it, so twelve entries take over twelve times as long. Layouts rank as above, by what's
-left after the cuts below. If all else ties, the entry with more legroom wins.
+tight for it. Layouts rank as above, by what's left after the cuts below. If all else ties, the
+entry with more legroom wins.
 
 Neighbouring pews form one *run* unless an aisle or a blockage lies between their legrooms. A
 blockage is a wall, pillar, obstacle or wheelchair space. A run's end is *open* if the legroom there
@@ -162,12 +162,24 @@ point, run into the chancel or a wall, or hold a pillar that leaves room to pass
 refused for the first wheelchair space with no way that begins inside it and goes directly onto an
 aisle. No other way leads through a wheelchair space.
 
-A doorway that's too narrow to be a way out, or only touches an aisle, isn't itself refused. A
-doorway inside the room still counts, whatever is beyond it.
+A doorway that's too narrow to be a way out, or only touches an aisle, isn't itself refused.
 
-**Local minimum widths are still the estimator's to judge.** So is any part of an aisle that's too
-narrow for the circle of 750 mm. It needs no way of its own, and seats that open onto it are
-counted.
+## Limits
+
+The program doesn't know the local minimum widths, so those are the estimator's to judge. It also
+has these limits:
+
+- **A doorway inside the room counts as a way out,** whatever is beyond it. Only a doorway's ends are
+  measured against the outline, so the line between them may leave the room.
+- **Without `way_out`, a survey may have no exit.** A plan is still printed, and no door is kept
+  clear.
+- **A pillar outside the room is accepted if its clearance reaches in.** So a mistyped pillar can go
+  unnoticed, and a pew can be put where the real one stands.
+- **A large `way_out` table at 1 mm steps is slow.** Twelve entries take over twelve times as long
+  as none, which can be minutes in a cathedral with curved walls. The default `step` of 10 mm is
+  much quicker.
+- **A part of an aisle that's too narrow for the 750 mm circle needs no way of its own.** So a screen
+  across a 700 mm aisle isn't refused, and the seats behind it are counted.
 
 ## What's proved, checked and tested
 

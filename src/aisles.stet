@@ -3,7 +3,8 @@ import ./room { Feature, Room }
 
 pub const tolerance = 25  // things that come this near to each other meet
 
-// Rule 12 of NOTES.md. The 25 is the README's promise, so it doesn't follow `tolerance`.
+// The joining up that rule 13 of NOTES.md asks for. The 25 is the README's promise, so it doesn't
+// follow `tolerance`.
 pub spec fn join_everything(room: Room) -> Bool {
   every feature in room.features {
     match feature.kind {

@@ -24,14 +24,14 @@ pub fn Floor.is_open(self, rect: Rect) -> Bool {
     and @hazards.all(hazard => not hazard.is_solid or keeps_away(rect, hazard.figure, 0))
 }
 
-// Rule 8 of NOTES.md.
+// Rule 9 of NOTES.md.
 pub fn Floor.allows_doorway(self, doorway: Figure) -> Bool {
   [from, to] = doorway.corners else panic("a doorway has two ends")
   reaches(F64(to.x - from.x).hypot(F64(to.y - from.y)), 200)
     and doorway.corners.all(end => distance_outside(end, @outline.corners) <= 25.0 + 1e-9)
 }
 
-// A wheelchair space is on open floor, and keeps rule 9 of NOTES.md.
+// A wheelchair space is on open floor, and keeps rule 10 of NOTES.md.
 pub fn Floor.allows_wheelchair(self, space: Rect) -> Bool {
   @is_open(space)
     and @hazards.all(

@@ -153,7 +153,7 @@ pub spec fn are_out_of_each_others_way(pews: [Pew], legroom: Int) -> Bool {
   }
 }
 
-// Rule 11 of NOTES.md, for the pews as they finally stand.
+// Rule 12 of NOTES.md, for the pews as they finally stand.
 pub spec fn are_within_limits(pews: [Pew], entry: Entry, room: Room) -> Bool {
   every last in 0..pews.size {
     every first in 0..=last {

@@ -54,7 +54,7 @@ pub spec fn Room.leaves_open(self, floor: Rect) -> Bool {
   }
 }
 
-// Rule 8 of NOTES.md. The numbers are the README's promise, so they don't follow the reader's.
+// Rule 9 of NOTES.md. The numbers are the README's promise, so they don't follow the reader's.
 pub spec fn Room.has_sound_doorways(self) -> Bool {
   every feature in @features {
     if feature.kind == :exit { is_sound_doorway(feature.shape, @outline) }
@@ -70,7 +70,7 @@ pub spec fn is_sound_doorway(doorway: Shape, outline: Shape) -> Bool {
   }
 }
 
-// Rule 9 of NOTES.md.
+// Rule 10 of NOTES.md.
 pub spec fn Room.has_no_wheelchair_in_the_way(self) -> Bool {
   every space in @features {
     if space.kind == :wheelchair_space { @keeps_ways_out_open(space.shape.bounds) }
@@ -85,7 +85,7 @@ spec fn Room.keeps_ways_out_open(self, rect: Rect) -> Bool {
   }
 }
 
-// Half of rule 14 of NOTES.md. The 750 is the README's promise, so it doesn't follow the reader's.
+// Half of rule 11 of NOTES.md. The 750 is the README's promise, so it doesn't follow the reader's.
 pub spec fn Room.has_full_size_wheelchair_spaces(self) -> Bool {
   every space in @features {
     if space.kind == :wheelchair_space {

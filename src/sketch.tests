@@ -75,7 +75,7 @@ pub fn Area.figure(self) -> Figure {
   }
 }
 
-// The aisle's part of rule 14 of NOTES.md.
+// The aisle's part of rule 11 of NOTES.md.
 pub fn Area.is_wide_enough(self) -> Bool {
   if self is :circle(circle) { return circle.diameter >= 450 }
   measure.reaches(measure.least_width(@figure().corners), 450)
