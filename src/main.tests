@@ -974,6 +974,177 @@ test "without a table, an aisle may be 450 mm wide and have a screen across it" 
     """)
 }
 
+test "rows are trimmed to an apse, and around a pillar of odd diameter" with scenarios {
+  drawn = Sketch {
+    outline: [(1500, 0), (7500, 0), (9000, 2500), (9000, 5500), (0, 5500), (0, 2500)],
+    aisles: [:rectangle((3900, 0), (5100, 5500))],
+    exits: [Exit { line: ((4000, 5500), (5000, 5500)) }],
+    wheelchair_spaces: [:rectangle((3000, 0), (3900, 1400))],
+    pillars: [:circle(sketch.Circle { at: (6900, 3000), diameter: 501 })],
+    obstacles: [],
+    clearances: sketch.Clearances { ..nave.clearances, wall: 100, pillar: 100, exit: 600 },
+    pew: sketch.Pew { ..nave.pew, max_span: 1200 },
+    row_spacing: sketch.Spacing { min: 900, max: 1000, step: 10 },
+    sections: sketch.Sections { max_length: 2100, setup_cost: 10 },
+  }
+
+  check_prints(drawn, """
+    FLOOR PLAN
+    The front is at the top. A character is about 180 mm wide and 450 mm deep.
+
+           #####################################
+          ##   [====]WWWWW.......[====|====]   ###
+        ###          WWWWW.......               ###
+       ##   [=======]     .......[=======|====]   ###
+     ###                  .......                  ###
+    ##   [=======|=======].......[=======]  [====]   ##
+    #                     .......        OOOO         #
+    # [=====|=======|====].......[====]  OOOO[=======]#
+    #                     .......                     #
+    # [=====|=======|====].......[====|========|====] #
+    #                     .......                     #
+    # [=======|=======]   .......   [=======|=======] #
+    ######################EEEEEEE######################
+
+    [==|==] pew, with a joint   . aisle   W wheelchair space   E exit
+    O pillar   X obstacle   # wall
+
+    SEAT COUNT
+    63 seats in 14 pews, and 1 wheelchair space
+    6 rows at a spacing of 900 mm
+    Check the way in to 8 seats. These pews have no straight path to an aisle:
+      1.1  2.1  4.3
+
+    WORKSHOP LIST
+    Make  Part
+      13  3-seat section, 1500 mm long, supported at 750
+      12  2-seat section, 1000 mm long
+      24  support
+      14  left end
+      14  right end
+
+    PEWS
+    x and y are the front left corner. Supports are measured from inside the left end.
+    Pew     x     y  Length  Seats  Sections            Supports at
+    1.1  1900   400    1100      2  1000                -
+    1.2  5100   400    2100      4  1000 + 1000         1000
+    2.1  1400  1300    1600      3  1500                750
+    2.2  5100  1300    2600      5  1500 + 1000         750, 1500
+    3.1   800  2200    3100      6  1500 + 1500         750, 1500, 2250
+    3.2  5100  2200    1600      3  1500                750
+    3.3  7083  2200    1100      2  1000                -
+    4.1   300  3100    3600      7  1000 + 1500 + 1000  1000, 1750, 2500
+    4.2  5100  3100    1100      2  1000                -
+    4.3  7237  3100    1600      3  1500                750
+    5.1   300  4000    3600      7  1000 + 1500 + 1000  1000, 1750, 2500
+    5.2  5100  4000    3600      7  1000 + 1500 + 1000  1000, 1750, 2500
+    6.1   308  4900    3100      6  1500 + 1500         750, 1500, 2250
+    6.2  5592  4900    3100      6  1500 + 1500         750, 1500, 2250
+
+    """)
+}
+
+test "runs open onto a slanted aisle, whose only doorway is inside the room" with scenarios {
+  drawn = Sketch {
+    ..square,
+    outline: [(0, 0), (6000, 0), (6000, 5000), (0, 5000)],
+    aisles: [:polygon([(2000, 0), (3200, 0), (3900, 5000), (2700, 5000)])],
+    exits: [Exit { line: ((2800, 4000), (3500, 4000)) }],
+    row_spacing: sketch.Spacing { min: 900, max: 950, step: 50 },
+    way_out: some([Entry { legroom: 400, one_aisle: 4, two_aisles: 8 }]),
+  }
+
+  check_prints(drawn, """
+    FLOOR PLAN
+    The front is at the top. A character is about 176 mm wide and 450 mm deep.
+
+    ###################################
+    #           .......               #
+    #[=========] ...... [==========]  #
+    #            .......              #
+    #[==========].......[==========]  #
+    #             ......              #
+    # [==========].......[==========] #
+    #             .......             #
+    #  [==========].......[==========]#
+    #              .EEEEE.            #
+    #  [==========].......[==========]#
+    ###################################
+
+    [==|==] pew, with a joint   . aisle   W wheelchair space   E exit
+    O pillar   X obstacle   # wall
+
+    SEAT COUNT
+    40 seats in 10 pews, and 0 wheelchair spaces
+    5 rows at a spacing of 900 mm
+    Way out: 400 mm legroom, at most 4 seats to one aisle or 8 between two
+    2 seats given up for the way out
+
+    WORKSHOP LIST
+    Make  Part
+      10  4-seat section, 2000 mm long, supported at 1000
+      10  support
+      10  left end
+      10  right end
+
+    PEWS
+    x and y are the front left corner. Supports are measured from inside the left end.
+    Pew     x     y  Length  Seats  Sections  Supports at
+    1.1     5   750    2100      4  2000      1000
+    1.2  3375   750    2100      4  2000      1000
+    2.1   131  1650    2100      4  2000      1000
+    2.2  3501  1650    2100      4  2000      1000
+    3.1   257  2550    2100      4  2000      1000
+    3.2  3627  2550    2100      4  2000      1000
+    4.1   383  3450    2100      4  2000      1000
+    4.2  3753  3450    2100      4  2000      1000
+    5.1   509  4350    2100      4  2000      1000
+    5.2  3879  4350    2100      4  2000      1000
+
+    """)
+}
+
+fn check_no_plan(drawn: Sketch, reason: Str) {
+  with_tool(() => {
+    run = run_command("-", input: drawn.text())
+    expect (run.exit_code, run.stdout) == (1, "")
+    expect run.stderr.starts_with("pews: {reason}")
+  })
+}
+
+test "no pew fits if the wall clearance leaves only slivers beside the aisle" with scenarios {
+  var drawn = Sketch { ..square, way_out: none }
+  drawn.clearances.wall = 3000
+  check_no_plan(drawn, "no pew fits")
+}
+
+test "no pew has a way out if only a run between two aisles could hold one" with scenarios {
+  entry = Entry { legroom: 400, one_aisle: 1, two_aisles: 2 }
+  check_no_plan(Sketch { ..square, way_out: some([entry]) }, "no pew has a way out")
+}
+
+test "a delivery limit that takes a seat but not its overlength is refused" with scenarios {
+  sections = sketch.Sections { max_length: 539, setup_cost: 10, overlength: 40 }
+  check_refused(Sketch { ..square, sections }, "sections.max_length")
+}
+
+test "an aisle whose pillar leaves no room to pass is refused" with scenarios {
+  pillar = sketch.Circle { at: (4380, 4000), diameter: 800 }
+  check_refused(Sketch { ..square, pillars: [:circle(pillar)] }, "aisles[0]")
+}
+
+test "an exit that meets no aisle is refused before an aisle that's too narrow" with scenarios {
+  var drawn = Sketch { ..square, aisles: [:rectangle((3940, 0), (4060, 8000))] }
+  drawn.exits.push(Exit { line: ((0, 1000), (0, 2000)) })
+  check_refused(drawn, "exits[1]")
+}
+
+test "a small wheelchair space is refused before an aisle that has no way" with scenarios {
+  var drawn = Sketch { ..square, wheelchair_spaces: [:rectangle((2651, 1600), (3400, 3000))] }
+  drawn.obstacles = [:rectangle((0, 4500), (8000, 4600))]
+  check_refused(drawn, "wheelchair_spaces[0]")
+}
+
 // Gives the command a random survey's text, without a `way_out` table and with one.
 fn check_report(seed: u32, check: fn(Sketch, Printout)) {
   check_report_of(
