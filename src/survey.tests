@@ -403,3 +403,58 @@ test "with a table, an item is refused as cut off just if it measures so" (seed:
   drawn.aisles.retain(_ => rng.chance(0.7))
   expect cut_off_item(drawn) == model.first_cut_off(drawn)
 }
+
+// These are in the order that NOTES.md gives.
+table Fault       | refusal: Str {
+  tight_spacing   | "row_spacing.min: must be at least 900"
+  short_delivery  | "sections.max_length: is too short"
+  crossed_outline | "outline: crosses or touches itself"
+  flat_aisle      | "aisles[0]: has no area"
+  narrow_doorway  | "exits[0]: is less than 200 mm wide"
+  stray_obstacle  | "obstacles[0]: is outside the outline"
+  stray_pillar    | "pillars[0]: is outside the outline"
+  stray_space     | "wheelchair_spaces[0]: is outside the outline"
+  space_in_aisle  | "wheelchair_spaces[0]: overlaps an aisle"
+  flat_space      | "wheelchair_spaces[0]: has no area"
+  lone_doorway    | "exits[0]: meets no aisle"
+  repeated_entry  | "way_out[1]: has the same legroom"
+  narrow_aisle    | "aisles[0]: is less than 450 mm wide"
+  small_space     | "wheelchair_spaces[0]: has a side of less than 750 mm"
+  screened_aisle  | "aisles[0]: has no way to a doorway, from all or part of it"
+  screened_space  | "wheelchair_spaces[0]: has no way out along an aisle"
+}
+
+// A feature that's added goes first in its list.
+fn Survey.spoil(edit self, fault: Fault) {
+  match fault {
+    :tight_spacing => @row_spacing.min = 899
+    :short_delivery => @sections.max_length = 499
+    :crossed_outline => @outline.swap(3, 4)
+    :flat_aisle => @aisles.insert(0, :rectangle((6000, 2000), (6000, 3000)))
+    :narrow_doorway => @exits.insert(0, Exit { line: ((0, 10_000), (0, 10_100)) })
+    :stray_obstacle => @obstacles.insert(0, :rectangle((20_000, 0), (21_000, 1000)))
+    :stray_pillar => @pillars.insert(0, :rectangle((20_000, 0), (21_000, 1000)))
+    :stray_space => @insert_space((20_000, 0), (21_000, 1000))
+    :space_in_aisle => @insert_space((5500, 7000), (6400, 8000))
+    :flat_space => @insert_space((3000, 8000), (3000, 9000))
+    :lone_doorway => @exits.insert(0, Exit { line: ((0, 6000), (0, 7000)) })
+    :repeated_entry => @way_out = @way_out.map(entries => entries + entries)
+    :narrow_aisle => @aisles.insert(0, :rectangle((1000, 9000), (1400, 9800)))
+    :small_space => @insert_space((6750, 4000), (7450, 5000))
+    :screened_aisle => @obstacles.push(:rectangle((5000, 6000), (7000, 6010)))
+    :screened_space => @obstacles.push(:rectangle((5250, 1500), (5260, 3000)))
+  }
+}
+
+fn Survey.insert_space(edit self, corner: Position, opposite: Position) {
+  @wheelchair_spaces.insert(0, WheelchairSpace { rectangle: (corner, opposite) })
+}
+
+test "a survey with several faults is refused for the one that comes first" {
+  var survey = json.decode<Survey>(chapel)
+  survey.way_out = some([Entry { legroom: 400, one_aisle: 7, two_aisles: 14 }])
+  for fault in reverse Fault.all {
+    survey.spoil(fault)
+    expect verdict(chapel, json.encode(survey)).starts_with(fault.refusal)
+  }
+}
