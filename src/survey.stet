@@ -1,5 +1,5 @@
 // Reads the estimator's JSON file into a Job, and refuses one that can't describe a real room.
-part survey_rules
+part survey_checks, survey_rules
 
 import json { Json }
 import ./aisles
@@ -11,8 +11,6 @@ import ./runs { Entry }
 import ./shape { Shape }
 import ./ways
 
-const min_aisle_width = 450
-const min_wheelchair_side = 750
 const min_doorway_width = 200
 const doorway_tolerance = 25  // how far outside the room a doorway's end may be
 
@@ -56,6 +54,8 @@ data Clearances {
   wheelchair_space: Allowance,
 }
 
+// A survey is refused for just its first fault, so the order of these checks is a rule, which
+// NOTES.md gives.
 pub fn parse(source: [u8]) -> Job {
   claim if succeeds {
     json.decode_strict<Survey>(source) returns given and given.is_read_as(result)
@@ -70,25 +70,16 @@ pub fn parse(source: [u8]) -> Job {
     fail if e.path.is_empty() { Invalid { message: "{e}" } } else { invalid(e.path, "{e.reason}") }
   }
 
-  tightest = survey.pew.depth + survey.clearances.legroom
-  if survey.row_spacing.min < tightest {
-    fail invalid("row_spacing.min", "must be at least {tightest}, the pew's depth and its legroom")
-  }
-
-  if survey.sections.max_length < survey.pew.seat_width + survey.sections.overlength {
-    extra = if survey.sections.overlength > 0 { ", once sections.overlength is added" } else { "" }
-    fail invalid("sections.max_length", "is too short for even one seat{extra}")
-  }
-
-  room = survey.room()
+  check_measurements(survey)
+  room = survey.room()  // This checks the shape and the place of each feature.
   if survey.way_out is some(entries) {
-    check_aisles(room)
+    check_joined_up(room)
     check_table(entries, survey.pew, survey.row_spacing)
+    check_sizes(survey.aisles, room)
+    check_ways(room)
+  } else {
+    check_sizes(survey.aisles, room)
   }
-
-  check_aisle_widths(survey.aisles, room)
-  check_wheelchair_sizes(room)
-  if survey.way_out is not none { check_ways(room) }
 
   Job {
     room,
@@ -99,70 +90,8 @@ pub fn parse(source: [u8]) -> Job {
   }
 }
 
-fn check_aisles(room: Room) {
-  claim if succeeds { aisles.join_everything(room) }
-
-  at = aisles.first_cut_off(room) else return
-  (kind, path) = (room.features[at].kind, path_of(room, at))
-  missing = if kind == :aisle { "no exit, itself or through other aisles" } else { "no aisle" }
-  fail invalid(path, "meets {missing}. To meet, they have to come within {aisles.tolerance} mm")
-}
-
-fn check_table(entries: [Entry], pew: Design, spacing: Spacing) {
-  for at, entry in entries {
-    if entries[..at].find_where(other => other.legroom == entry.legroom) is some(earlier) {
-      fail invalid("way_out[{at}]", "has the same legroom as way_out[{earlier}]")
-    }
-  }
-
-  widest = spacing.max - (spacing.max - spacing.min) % spacing.step
-  if entries.all(entry => pew.depth + entry.legroom > widest) {
-    most = "The widest is {widest} mm, which leaves {widest - pew.depth} mm of legroom"
-    fail invalid("way_out", "no entry fits a spacing that's tried. {most}")
-  }
-}
-
-// The aisles are the room's first features. A circle's shape won't do here, since an odd diameter
-// has been rounded up.
-fn check_aisle_widths(areas: [Area], room: Room) {
-  for at, area in areas {
-    is_narrow = match area {
-      :circle(circle) => circle.diameter < min_aisle_width
-      :rectangle(_, _) | :polygon(_) => room.features[at].shape.is_narrower_than(min_aisle_width)
-    }
-
-    if is_narrow {
-      fail invalid(path_of(room, at), "is less than {min_aisle_width} mm wide")
-    }
-  }
-}
-
-fn check_wheelchair_sizes(room: Room) {
-  claim if succeeds { room.has_full_size_wheelchair_spaces() }
-
-  for at, feature in room.features {
-    if feature.kind == :wheelchair_space
-        and feature.shape.edges.any(side => side.is_shorter_than(min_wheelchair_side)) {
-      fail invalid(path_of(room, at), "has a side of less than {min_wheelchair_side} mm")
-    }
-  }
-}
-
-fn check_ways(room: Room) {
-  at = ways.first_without_way(room) else return
-  is_aisle = room.features[at].kind == :aisle
-  missing = if is_aisle { "to a doorway, from all or part of it" } else { "out along an aisle" }
-  fail invalid(
-    path_of(room, at),
-    "has no way {missing}. A way that's {ways.sure_width} mm wide always counts",
-  )
-}
-
-// Where the survey lists the room's feature at this position.
-fn path_of(room: Room, at: Int) -> Text {
-  kind = room.features[at].kind
-  "{kind.name}s[{room.features[..at].count(feature => feature.kind == kind)}]"
-}
+// Where the survey lists a feature, such as `exits[1]`.
+fn path_of(kind: Kind, index: Int) -> Text { "{kind.name}s[{index}]" }
 
 fn invalid(path: Str, reason: Str) -> Invalid { Invalid { message: "{path}: {reason}" } }
 
@@ -202,7 +131,7 @@ fn add_areas(edit room: Room, kind: Kind, areas: [Area], clearance: Size) {
   }
 
   for at, area in areas {
-    path = "{kind.name}s[{at}]"
+    path = path_of(kind, at)
     add(edit room, Feature { kind, shape: area.shape(path), clearance }, path)
   }
 }
@@ -217,7 +146,7 @@ fn add_exits(edit room: Room, exits: [Exit], clearance: Size) {
   claim if succeeds and (old room).has_sound_doorways() { room.has_sound_doorways() }
 
   for at, exit in exits {
-    path = "exits[{at}]"
+    path = path_of(:exit, at)
     shape = exit.shape(room.outline, path)
     add(edit room, Feature { kind: :exit, shape, clearance }, path)
   }
