@@ -101,9 +101,6 @@ fn Survey.room(self) -> Room {
   claim if succeeds { result.has_no_wheelchair_in_the_way() }
 
   outline = polygon(@outline, "outline")
-  spaces = @wheelchair_spaces.map(space => Area.rectangle(space.rectangle.0, space.rectangle.1))
-
-  // Wheelchair spaces go last, so that each is checked against everything else.
   var room = Room {
     outline,
     features: [],
@@ -115,7 +112,9 @@ fn Survey.room(self) -> Room {
   add_exits(edit room, @exits, @clearances.exit)
   add_areas(edit room, :obstacle, @obstacles, @clearances.obstacle)
   add_areas(edit room, :pillar, @pillars, @clearances.pillar)
-  add_areas(edit room, :wheelchair_space, spaces, @clearances.wheelchair_space)
+
+  // These go last, so that each is checked against everything else.
+  add_wheelchair_spaces(edit room, @wheelchair_spaces, @clearances.wheelchair_space)
   room
 }
 
@@ -126,13 +125,11 @@ fn add_areas(edit room: Room, kind: Kind, areas: [Area], clearance: Size) {
       and are_listed(areas, kind, clearance, room.features, old room.features.size)
   }
 
-  claim if succeeds and kind == :wheelchair_space and (old room).has_no_wheelchair_in_the_way() {
-    room.has_no_wheelchair_in_the_way()
-  }
-
   for at, area in areas {
     path = path_of(kind, at)
-    add(edit room, Feature { kind, shape: area.shape(path), clearance }, path)
+    feature = Feature { kind, shape: area.shape(path), clearance }
+    check_reaches_room(feature, room.outline, path)
+    room.features.push(feature)
   }
 }
 
@@ -147,31 +144,30 @@ fn add_exits(edit room: Room, exits: [Exit], clearance: Size) {
 
   for at, exit in exits {
     path = path_of(:exit, at)
-    shape = exit.shape(room.outline, path)
-    add(edit room, Feature { kind: :exit, shape, clearance }, path)
+    feature = Feature { kind: :exit, shape: exit.shape(room.outline, path), clearance }
+    check_reaches_room(feature, room.outline, path)
+    room.features.push(feature)
   }
 }
 
-// A feature that's off the plan is likely a typing error, and pews would fill its real place.
-fn add(edit room: Room, take feature: Feature, path: Str) {
-  bounds = feature.shape.bounds
-  if room.outline.is_clear_of(bounds.grown(1), feature.clearance) {
-    fail invalid(path, "is outside the outline")
+fn add_wheelchair_spaces(edit room: Room, spaces: [WheelchairSpace], clearance: Size) {
+  claim if succeeds {
+    room.features.size == (old room.features.size) + spaces.size
+      and (old room.features).is_prefix_of(room.features)
+      and are_spaces_listed(spaces, clearance, room.features, old room.features.size)
   }
 
-  if feature.kind == :wheelchair_space { check_wheelchair_space(bounds, room, path) }
-
-  room.features.push(feature)
-}
-
-fn check_wheelchair_space(space: Rect, room: Room, path: Str) {
-  if not room.is_open_floor(space) {
-    fail invalid(path, "overlaps a wall, a pillar, an obstacle or another wheelchair space")
+  claim if succeeds and (old room).has_no_wheelchair_in_the_way() {
+    room.has_no_wheelchair_in_the_way()
   }
 
-  if not room.is_clear_of(:aisle, space) { fail invalid(path, "overlaps an aisle") }
-  if not room.is_clear_of(:exit, space) {
-    fail invalid(path, "is nearer to an exit than the exit clearance")
+  for at, space in spaces {
+    path = path_of(:wheelchair_space, at)
+    shape = rectangle(space.rectangle.0, space.rectangle.1, path)
+    feature = Feature { kind: :wheelchair_space, shape, clearance }
+    check_reaches_room(feature, room.outline, path)
+    check_wheelchair_place(shape.bounds, room, path)
+    room.features.push(feature)
   }
 }
 
@@ -203,13 +199,17 @@ fn Area.shape(self, path: Str) -> Shape {
   claim if succeeds { @is_drawn_as(result) }
 
   match self {
-    :rectangle(corner, opposite) => {
-      if corner.0 == opposite.0 or corner.1 == opposite.1 { fail invalid(path, "has no area") }
-      Shape.of_rect(Rect.around([point(corner), point(opposite)]))
-    }
+    :rectangle(corner, opposite) => rectangle(corner, opposite, path)
     :circle(circle) => Shape([point(circle.at)], circle.diameter.ceil_div(2))
     :polygon(corners) => polygon(corners, path)
   }
+}
+
+fn rectangle(corner: Position, opposite: Position, path: Str) -> Shape {
+  claim if succeeds { is_rectangle(result, corner, opposite) }
+
+  if corner.0 == opposite.0 or corner.1 == opposite.1 { fail invalid(path, "has no area") }
+  Shape.of_rect(Rect.around([point(corner), point(opposite)]))
 }
 
 fn polygon(positions: [Position], path: Str) -> Shape {

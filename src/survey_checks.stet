@@ -16,6 +16,13 @@ fn check_measurements(survey: Survey) {
   }
 }
 
+// A feature that's off the plan is likely a typing error, and pews would fill its real place.
+fn check_reaches_room(feature: Feature, outline: Shape, path: Str) {
+  if outline.is_clear_of(feature.shape.bounds.grown(1), feature.clearance) {
+    fail invalid(path, "is outside the outline")
+  }
+}
+
 // Every aisle has to be joined to an exit, and every exit and wheelchair space has to meet an
 // aisle.
 fn check_joined_up(room: Room) {
@@ -62,6 +69,19 @@ fn Area.is_narrower_than(self, width: Int) -> Bool {
       (corner.0 - opposite.0).abs() < width or (corner.1 - opposite.1).abs() < width
     :circle(circle) => circle.diameter < width
     :polygon(corners) => Shape(corners.map(point)).is_narrower_than(width)
+  }
+}
+
+// A wheelchair space's place is checked as it's added to the room. Its size has to wait until every
+// space has been added, because of the order of the refusals.
+fn check_wheelchair_place(space: Rect, room: Room, path: Str) {
+  if not room.is_open_floor(space) {
+    fail invalid(path, "overlaps a wall, a pillar, an obstacle or another wheelchair space")
+  }
+
+  if not room.is_clear_of(:aisle, space) { fail invalid(path, "overlaps an aisle") }
+  if not room.is_clear_of(:exit, space) {
+    fail invalid(path, "is nearer to an exit than the exit clearance")
   }
 }
 

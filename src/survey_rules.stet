@@ -23,12 +23,9 @@ spec fn Survey.describes(self, room: Room) -> Bool {
     and are_exits_listed(@exits, @clearances.exit, room.features, first_exit)
     and are_listed(@obstacles, :obstacle, @clearances.obstacle, room.features, first_obstacle)
     and are_listed(@pillars, :pillar, @clearances.pillar, room.features, first_pillar)
-    and every at, space in @wheelchair_spaces {
-      feature = room.features[first_space + at]
-      feature.kind == :wheelchair_space
-        and feature.clearance == @clearances.wheelchair_space
-        and is_rectangle(feature.shape, space.rectangle.0, space.rectangle.1)
-    }
+    and are_spaces_listed(
+      @wheelchair_spaces, @clearances.wheelchair_space, room.features, first_space,
+    )
 }
 
 // These areas are the features from `first` on.
@@ -49,6 +46,20 @@ spec fn are_exits_listed(exits: [Exit], clearance: Int, features: [Feature], fir
   0 <= first <= features.size - exits.size and every at, exit in exits {
     feature = features[first + at]
     feature.kind == :exit and feature.clearance == clearance and is_doorway(feature.shape, exit)
+  }
+}
+
+spec fn are_spaces_listed(
+  spaces: [WheelchairSpace],
+  clearance: Int,
+  features: [Feature],
+  first: Int,
+) -> Bool {
+  0 <= first <= features.size - spaces.size and every at, space in spaces {
+    feature = features[first + at]
+    feature.kind == :wheelchair_space
+      and feature.clearance == clearance
+      and is_rectangle(feature.shape, space.rectangle.0, space.rectangle.1)
   }
 }
 
