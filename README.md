@@ -82,8 +82,8 @@ A point is `[x, y]`, with x to the right and y toward the back. Rows run along x
 An area is `{"rectangle": [corner, opposite corner]}`, `{"circle": {"at": point, "diameter": 600}}`
 or `{"polygon": [point, point, point, …]}`.
 
-Draw an aisle to every exit and wheelchair space. Nothing else keeps a way to them clear, and it's
-only checked with `way_out`.
+Draw an aisle to every exit and wheelchair space. Nothing else keeps pews from shutting them
+off, and it's only checked with `way_out`.
 
 The layout with the most seats wins. Next comes the fewest one-seat sections in the whole plan,
 whatever `setup_cost` is. Then the one that's least work to make wins, counting one for each section
@@ -108,7 +108,7 @@ from shorter ones. A survey is refused if one seat and the overlength exceed `ma
 
 ## The way out
 
-Local rules limit the seats that share a way to an aisle, and allow more where there's more legroom.
+Local rules limit the seats that share a path to an aisle, and allow more where there's more legroom.
 To count only seats that keep those rules, add their table to the survey:
 
 ```json
@@ -234,7 +234,7 @@ runs. If a plan didn't pass, the command would stop with a panic and print no pl
   stands in its gap.
 - That no other sizes are less work, how ties are broken, and the order of a pew's sections.
 - That the command doesn't panic: the search always finds sizes, and its plans pass the check.
-- The warning about the way in, the printed text and drawing, and the exit codes.
+- The warning about pews with no path, the printed text and drawing, and the exit codes.
 
 The broadest tests give the command random surveys as text, with and without `way_out` and an
 overlength, and read its report back. They measure the printed pews against the survey's own

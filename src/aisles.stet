@@ -27,7 +27,7 @@ spec fn leads_out(feature: Feature, count: Int, room: Room) -> Bool {
   }
 }
 
-// The position of the first feature that's an aisle with no way to an exit, or is an exit or a
+// The position of the first feature that's an aisle with no chain to an exit, or is an exit or a
 // wheelchair space that meets no aisle.
 pub fn first_cut_off(room: Room) -> Int? {
   claim if result is some(at) { 0 <= at < room.features.size } else { join_everything(room) }

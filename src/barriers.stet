@@ -1,4 +1,4 @@
-// What a circle on its way out may not cross: walls, pillars, obstacles and the aisles' borders.
+// What a way may not cross: walls, pillars, obstacles and the aisles' borders.
 import ./aisles
 import ./geometry { Rect }
 import ./room { Room }
@@ -96,7 +96,7 @@ pub fn Barriers.seen_in(self, frame: Frame) -> Barriers {
   }
 }
 
-// What's in the way of a circle that comes up to a doorway on the x axis, from the side where y is
+// What can stop a circle that comes up to a doorway on the x axis, from the side where y is
 // positive. Nothing beyond the line is. Nor is the wall that the doorway is in, or the end of an
 // aisle that stops just short of it.
 pub fn Barriers.before_doorway(self) -> List<Stroke> {

@@ -61,7 +61,7 @@ fn symbol(column: Int, line: Int, scale: Scale, room: Room) -> Char {
   if top == 'E' or room.outline.surrounds(cell, 0) { return top }
   if room.outline.is_clear_of(cell, 0) { return ' ' }
 
-  // An aisle that was drawn in a wall would look like a way out.
+  // An aisle that was drawn in a wall would look like an opening.
   if top is ' ' | '.' { '#' } else { top }
 }
 

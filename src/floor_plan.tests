@@ -196,9 +196,9 @@ test "the whole of every doorway is drawn, even if it's off its wall" (seed: u32
   )
 
   // So would a wheelchair space that's now in a doorway's clearance.
-  ways_out = Sketch { ..drawn, wheelchair_spaces: [] }.floor()
+  without_spaces = Sketch { ..drawn, wheelchair_spaces: [] }.floor()
   drawn.wheelchair_spaces.retain(
-    space => ways_out.allows_wheelchair(Rect.around(space.figure().corners))
+    space => without_spaces.allows_wheelchair(Rect.around(space.figure().corners))
   )
 
   tiles = tiles_for(drawn)

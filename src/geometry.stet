@@ -56,8 +56,8 @@ pub fn Edge.is_clear_of(self, rect: Rect, distance: Int) -> Bool {
   has_gap_along_an_axis(self, rect, distance)
     or has_gap(self, rect, distance, across)
     or has_gap(self, rect, distance, Point { x: -across.x, y: -across.y })
-    or has_gap(self, rect, distance, shortest_way(@from, rect))
-    or has_gap(self, rect, distance, shortest_way(@to, rect))
+    or has_gap(self, rect, distance, shortest_vector(@from, rect))
+    or has_gap(self, rect, distance, shortest_vector(@to, rect))
 }
 
 // No point of the edge is less than `distance` from any point of the rectangle, or is inside it.
@@ -122,7 +122,7 @@ fn has_gap_along_an_axis(edge: Edge, rect: Rect, distance: Int) -> Bool {
     or rect.right + distance <= min(edge.from.x, edge.to.x)
 }
 
-fn shortest_way(from: Point, rect: Rect) -> Point {
+fn shortest_vector(from: Point, rect: Rect) -> Point {
   Point {
     x: max(rect.left, min(from.x, rect.right)) - from.x,
     y: max(rect.front, min(from.y, rect.back)) - from.y,
@@ -145,7 +145,7 @@ fn has_gap(edge: Edge, rect: Rect, distance: Int, direction: Point) -> Bool {
   scale > 0 and gap >= 0 and i128(gap) * gap >= i128(distance) * distance * scale
 }
 
-fn way(from: Point, to: Point) -> Point { Point { x: to.x - from.x, y: to.y - from.y } }
+fn vector(from: Point, to: Point) -> Point { Point { x: to.x - from.x, y: to.y - from.y } }
 
 fn dot(a: Point, b: Point) -> Int { a.x * b.x + a.y * b.y }
 
@@ -154,7 +154,7 @@ pub fn Edge.is_near(self, point: Point, distance: Int) -> Bool {
   claim if result { comes_within(self, point, distance) }
 
   // The nearest point is `along / parts` of the way along, so all lengths are scaled by `parts`.
-  (run, offset) = (way(@from, @to), way(@from, point))
+  (run, offset) = (vector(@from, @to), vector(@from, point))
   parts = max(dot(run, run), 1)
   along = dot(offset, run).clamp(0, parts)
   (dx, dy) = (parts * offset.x - along * run.x, parts * offset.y - along * run.y)
@@ -167,14 +167,14 @@ pub fn Edge.is_near(self, point: Point, distance: Int) -> Bool {
 }
 
 pub fn Edge.is_shorter_than(self, length: Int) -> Bool {
-  run = way(@from, @to)
+  run = vector(@from, @to)
   dot(run, run) < length * length
 }
 
 // Whether the point is less than `distance` from the endless line through the edge.
 pub fn Edge.passes_within(self, point: Point, distance: Int) -> Bool {
-  run = way(@from, @to)
-  scaled = dot(Point { x: run.y, y: -run.x }, way(@from, point))
+  run = vector(@from, @to)
+  scaled = dot(Point { x: run.y, y: -run.x }, vector(@from, point))
   i128(scaled) * scaled < i128(distance) * distance * dot(run, run)
 }
 

@@ -1281,16 +1281,16 @@ test "the printed layout is the one that a plain search finds best" (seed: u32) 
       spacing: printed.spacing,
       pews: places_of(printed),
       effort: (singles, work, sizes.size, sizes[sizes.size - 1] - sizes[0]),
-      limits: printed.way_out.map(way => Entry {
-        legroom: way.legroom,
-        one_aisle: way.one_aisle,
-        two_aisles: way.two_aisles,
+      limits: printed.way_out.map(limits => Entry {
+        legroom: limits.legroom,
+        one_aisle: limits.one_aisle,
+        two_aisles: limits.two_aisles,
       }),
     }
   })
 }
 
-test "every printed seat has a way out, within the printed limits" (seed: u32) with scenarios {
+test "every printed run has an open end, and keeps the printed limits" (seed: u32) with scenarios {
   check_report_of(sketch.draw_with_table(seed), (given, printed) => {
     limits = printed.way_out else panic("no way out is printed")
     expect printed.cut_off_pews.is_empty()
@@ -1315,10 +1315,11 @@ test "a long warning names every pew, in rows past the ninth too" with scenarios
   })
 }
 
-test "the warning names just the pews with no straight way in" (seed: u32) with scenarios {
+test "the warning names just the pews with no straight path to an aisle" (seed: u32)
+    with scenarios {
   check_report(seed, (given, printed) => {
     drawn = as_promised(given, printed)
-    cut_off = printed.pews.filter(pew => not model.has_way_in(footprint(pew, drawn), drawn))
+    cut_off = printed.pews.filter(pew => not model.has_path_to_aisle(footprint(pew, drawn), drawn))
     expect printed.cut_off_pews == cut_off.map(pew => pew.name)
     expect printed.cut_off_seats == cut_off.sum(pew => pew.seats)
 

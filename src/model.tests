@@ -133,17 +133,17 @@ pub fn runs_of(pews: [Pew], drawn: Sketch) -> List<Run> {
     right = pew.x + length_of(pew.seats, drawn)
     legroom = Rect { left: pew.x, right, front: pew.y - drawn.clearances.legroom, back: pew.y }
     between = Rect { ..legroom, left: previous?.right else pew.x, right: pew.x }
-    way = widened(legroom, bounds_of(floor), rect => floor.is_open(rect))
+    path = widened(legroom, bounds_of(floor), rect => floor.is_open(rect))
     if previous?.back != pew.y or meets_aisle(between, drawn) or not floor.is_open(between) {
       runs.push(Run {
         sizes: [],
-        open_ends: (meets_aisle(Rect { ..way, right: pew.x + 1 }, drawn), false),
+        open_ends: (meets_aisle(Rect { ..path, right: pew.x + 1 }, drawn), false),
       })
     }
 
     edit run = runs[runs.size - 1]
     run.sizes.push(pew.seats)
-    run.open_ends.1 = meets_aisle(Rect { ..way, left: right - 1 }, drawn)
+    run.open_ends.1 = meets_aisle(Rect { ..path, left: right - 1 }, drawn)
     previous = legroom
   }
 
@@ -166,7 +166,7 @@ fn meets_aisle(rect: Rect, drawn: Sketch) -> Bool {
   drawn.aisles.any(aisle => not measure.keeps_away(rect, aisle.figure(), 0))
 }
 
-pub fn has_way_in(pew: Rect, drawn: Sketch) -> Bool {
+pub fn has_path_to_aisle(pew: Rect, drawn: Sketch) -> Bool {
   floor = drawn.floor()
   legroom = Rect { ..pew, front: pew.front - drawn.clearances.legroom, back: pew.front }
   meets_aisle(widened(legroom, bounds_of(floor), rect => floor.is_open(rect)), drawn)
@@ -244,13 +244,13 @@ pub fn cut_run(
 
 // The first aisle that doesn't lead out, or else exit or wheelchair space that meets no aisle.
 pub fn first_cut_off(drawn: Sketch) -> Text? {
-  var ways_out = drawn.doorways()
+  var joined = drawn.doorways()
   for _ in drawn.aisles {
-    ways_out = drawn.doorways() + drawn.aisles.filter(aisle => meets_any(aisle, ways_out))
+    joined = drawn.doorways() + drawn.aisles.filter(aisle => meets_any(aisle, joined))
   }
 
   for at, aisle in drawn.aisles {
-    if not meets_any(aisle, ways_out) { return "aisles[{at}]" }
+    if not meets_any(aisle, joined) { return "aisles[{at}]" }
   }
 
   for (name, areas) in [

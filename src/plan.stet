@@ -23,7 +23,7 @@ pub type Plan {
   pub readonly seats_given_up: Int,  // how many more it would have without the table
 }
 
-// Returns none if no pew fits, or none has a way out.
+// Returns none if no pew fits, or none is left under the `way_out` table.
 pub fn make(job: Job) -> Plan? {
   claim if result is some(plan) {
     every pew in plan.pews { can_be_built(pew, job) }
@@ -61,7 +61,7 @@ pub fn make(job: Job) -> Plan? {
   }
 
   claim if result is some(plan) {
-    are_out_of_each_others_way(plan.pews, job.legroom_under(plan.entry))
+    are_clear_of_each_other(plan.pews, job.legroom_under(plan.entry))
   }
 
   claim if result is some(plan) and plan.entry is some(entry) {
@@ -76,8 +76,8 @@ pub fn make(job: Job) -> Plan? {
   pews = proposal.pews.map(pew => build(pew, proposal.catalogue, job))
   room = job.room_under(proposal.entry)
   if not stand_clear(pews, room) { panic("the search put a pew where there's no space for it") }
-  if proposal.entry is some(entry) and not have_ways_out(pews, entry, room) {
-    panic("the search kept a seat that has no way out")
+  if proposal.entry is some(entry) and not keep_run_limits(pews, entry, room) {
+    panic("the search kept a run that's shut in, or is over its limit")
   }
 
   seats_given_up = if proposal.entry is none {
@@ -144,7 +144,7 @@ spec fn lengths_in(catalogue: Catalogue, seat_width: Int) -> ThreeLengths {
 }
 
 // No pew overlaps another, or another's legroom.
-pub spec fn are_out_of_each_others_way(pews: [Pew], legroom: Int) -> Bool {
+pub spec fn are_clear_of_each_other(pews: [Pew], legroom: Int) -> Bool {
   every later in 0..pews.size {
     every earlier in 0..later {
       (a, b) = (pews[earlier].footprint, pews[later].footprint)
@@ -213,7 +213,7 @@ fn stand_clear(pews: [Pew], room: Room) -> Bool {
   }
 
   claim if result and every pew in pews { has_area(pew.footprint) } {
-    are_out_of_each_others_way(pews, room.legroom)
+    are_clear_of_each_other(pews, room.legroom)
   }
 
   for at, pew in pews {
@@ -241,7 +241,7 @@ fn follows(pew: Rect, earlier: Rect, legroom: Int) -> Bool {
 }
 
 // The search judged each run before it was cut, and this judges what's left.
-fn have_ways_out(pews: [Pew], entry: Entry, room: Room) -> Bool {
+fn keep_run_limits(pews: [Pew], entry: Entry, room: Room) -> Bool {
   claim if result { are_within_limits(pews, entry, room) }
   claim if result {
     every pew in pews { is_not_shut_in(pew.footprint, room) }

@@ -39,7 +39,7 @@ fn pew_at(left: Int, front: Int) -> Pew {
   Pew { footprint, seats: 2, sections: [1000], supports: [] }
 }
 
-test "the final check refuses pews that are in a wheelchair space or in each other's way" {
+test "the final check refuses pews that are in a wheelchair space or too near each other" {
   room = hall(5000, 5000, [block(:wheelchair_space, 2200, 0, 3100, 1400)])
   expect stand_clear([pew_at(0, 400), pew_at(1100, 400), pew_at(0, 1300)], room)
   expect not stand_clear([pew_at(0, 400), pew_at(1101, 400)], room)
@@ -62,13 +62,13 @@ fn limits(one_aisle: Int, two_aisles: Int) -> Entry {
 test "the final check refuses a run that's shut in, or is over its limit" {
   (left, right) = (block(:aisle, 0, 0, 1000, 5000), block(:aisle, 4000, 0, 5000, 5000))
   pews = [pew_at(1000, 400), pew_at(2900, 400), pew_at(1000, 1300)]
-  expect have_ways_out(pews, limits(4, 4), hall(5000, 5000, [each(left, right)]))
-  expect not have_ways_out(pews, limits(3, 9), hall(5000, 5000, [each(left, right)]))
-  expect have_ways_out(pews, limits(1, 4), hall(5000, 5000, [left, right]))
-  expect not have_ways_out(pews, limits(3, 3), hall(5000, 5000, [left, right]))
+  expect keep_run_limits(pews, limits(4, 4), hall(5000, 5000, [each(left, right)]))
+  expect not keep_run_limits(pews, limits(3, 9), hall(5000, 5000, [each(left, right)]))
+  expect keep_run_limits(pews, limits(1, 4), hall(5000, 5000, [left, right]))
+  expect not keep_run_limits(pews, limits(3, 3), hall(5000, 5000, [left, right]))
 
   pillar = block(:pillar, 2200, 0, 2800, 1)
-  expect not have_ways_out(pews, limits(9, 9), hall(5000, 5000, [each(left, right), pillar]))
+  expect not keep_run_limits(pews, limits(9, 9), hall(5000, 5000, [each(left, right), pillar]))
 }
 
 type Short = Int where 200 <= it <= 600

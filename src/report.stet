@@ -43,7 +43,7 @@ fn access_warning(plan: Plan, job: Job) -> Text {
   var names = List<Text>(), seats = 0
   for row_index, row in plan.rows() {
     for index, pew in row {
-      if rows.leads_to_aisle(room, pew.footprint) { continue }
+      if rows.has_path_to_aisle(room, pew.footprint) { continue }
       names.push(pew_name(row_index, index))
       seats += pew.seats
     }

@@ -71,16 +71,16 @@ pub spec fn is_sound_doorway(doorway: Shape, outline: Shape) -> Bool {
 }
 
 // Rule 10 of NOTES.md.
-pub spec fn Room.has_no_wheelchair_in_the_way(self) -> Bool {
+pub spec fn Room.has_well_placed_wheelchair_spaces(self) -> Bool {
   every space in @features {
-    if space.kind == :wheelchair_space { @keeps_ways_out_open(space.shape.bounds) }
+    if space.kind == :wheelchair_space { @keeps_aisles_and_exits_clear(space.shape.bounds) }
   }
 }
 
-spec fn Room.keeps_ways_out_open(self, rect: Rect) -> Bool {
-  every way in @features {
-    if way.kind is :aisle | :exit {
-      way.shape.has_none_of(rect) and way.shape.keeps_away(rect, way.clearance)
+spec fn Room.keeps_aisles_and_exits_clear(self, rect: Rect) -> Bool {
+  every feature in @features {
+    if feature.kind is :aisle | :exit {
+      feature.shape.has_none_of(rect) and feature.shape.keeps_away(rect, feature.clearance)
     }
   }
 }

@@ -1,4 +1,4 @@
-// Trims one row around whatever is in its way, and fills what's left with pews.
+// Trims one row around the walls and features, and fills what's left with pews.
 import ./design { Design }
 import ./geometry { Edge, Rect }
 import ./room { Room }
@@ -37,12 +37,15 @@ pub fn Pew.shortened(self, seats: Int, design: Design, room: Room) -> Pew? {
   Pew { footprint: Rect { ..@footprint, left, right }, seats, gap: @gap }
 }
 
-// Whether someone can walk from this pew to an aisle, straight along the row's legroom.
-pub fn leads_to_aisle(room: Room, pew: Rect) -> Bool {
-  (way, limit) = (room.legroom_of(pew), room.outline.bounds.width())
-  to_left = longest(limit, length => room.is_open_floor(Rect { ..way, left: way.left - length }))
-  to_right = longest(limit, length => room.is_open_floor(Rect { ..way, right: way.right + length }))
-  room.has_aisle_in(Rect { ..way, left: way.left - to_left, right: way.right + to_right })
+// Whether someone can walk from this pew to an aisle, straight along the row's legroom. This is
+// for the report's warning, and asks less than `runs.open_ends`: an aisle that's only in the middle
+// of the pew's legroom counts here, but opens neither end of a run.
+pub fn has_path_to_aisle(room: Room, pew: Rect) -> Bool {
+  (path, limit) = (room.legroom_of(pew), room.outline.bounds.width())
+  to_left = longest(limit, length => room.is_open_floor(Rect { ..path, left: path.left - length }))
+  to_right =
+    longest(limit, length => room.is_open_floor(Rect { ..path, right: path.right + length }))
+  room.has_aisle_in(Rect { ..path, left: path.left - to_left, right: path.right + to_right })
 }
 
 // Keeps the ends of pews in line. A pew stands against its aisle if it has just one, and otherwise

@@ -38,8 +38,8 @@ test "an angled wall trims a row where the row and its legroom are narrowest" {
 test "a pillar cuts a pew off from the aisle only if it's in the legroom" {
   aisle = each(block(:aisle, 0, 0, 1000, 6000), block(:aisle, 5000, 0, 6000, 6000))
   room = hall(6000, 6000, [aisle, round_pillar(3000, 3000, 300, 0)])
-  expect fill(room, plain_design, 2700).count(pew => leads_to_aisle(room, pew.footprint)) == 2
-  expect fill(room, plain_design, 2701).count(pew => leads_to_aisle(room, pew.footprint)) == 1
+  expect fill(room, plain_design, 2700).count(pew => has_path_to_aisle(room, pew.footprint)) == 2
+  expect fill(room, plain_design, 2701).count(pew => has_path_to_aisle(room, pew.footprint)) == 1
 }
 
 type Decimetres = Int where 0 <= it <= 85

@@ -1,5 +1,6 @@
-// Cuts a row down to the seats that have a way out. A run is a line of pews that people leave along
-// the same legroom, and local rules limit its seats by how many of its ends are open to an aisle.
+// Cuts a row down to the seats that the `way_out` table allows. A run is a line of pews that people
+// leave along the same legroom, and the table limits its seats by how many of its ends are open. An
+// end is open if it has a path to an aisle, which is a straight stretch of that legroom.
 part runs_rules
 
 import ./design { Design, Dimension, SeatCount }
@@ -46,26 +47,29 @@ pub fn are_joined(pew: Rect, next: Rect, room: Room) -> Bool {
 
 // Whether the run from `first` to `last` is open at its left end, and at its right. Each end's last
 // millimetre of legroom is carried on until it's in an aisle, and then has to be on open floor.
+// So unlike `rows.has_path_to_aisle`, this doesn't count an aisle that's only between the ends.
 pub fn open_ends(first: Rect, last: Rect, room: Room) -> (Bool, Bool) {
   claim if result.0 { is_open_on_left(first, last, room) }
   claim if result.1 { is_open_on_right(first, last, room) }
 
   legroom = Rect { ..room.legroom_of(first), right: last.right }
   (left, right) = (legroom.left + 1, legroom.right - 1)
-  to_left = way_to_aisle(room, length => Rect { ..legroom, left: left - length, right: left })
-  to_right = way_to_aisle(room, length => Rect { ..legroom, left: right, right: right + length })
+  to_left = shortest_path(room, length => Rect { ..legroom, left: left - length, right: left })
+  to_right = shortest_path(room, length => Rect { ..legroom, left: right, right: right + length })
   (
-    to_left is some(way) and room.is_open_floor(Rect { ..legroom, left: way.left }),
-    to_right is some(way) and room.is_open_floor(Rect { ..legroom, right: way.right }),
+    to_left is some(path) and room.is_open_floor(Rect { ..legroom, left: path.left }),
+    to_right is some(path) and room.is_open_floor(Rect { ..legroom, right: path.right }),
   )
 }
 
-// The shortest of these ways that has an aisle in it.
-fn way_to_aisle(room: Room, way_of: fn(Int) -> Rect) -> Rect? {
-  too_short =
-    rows.longest(room.outline.bounds.width(), length => not room.has_aisle_in(way_of(length)))
-  way = way_of(too_short + 1)
-  if room.has_aisle_in(way) { way } else { none }
+// The shortest of these paths that has an aisle in it.
+fn shortest_path(room: Room, path_of_length: fn(Int) -> Rect) -> Rect? {
+  too_short = rows.longest(
+    room.outline.bounds.width(),
+    length => not room.has_aisle_in(path_of_length(length)),
+  )
+  path = path_of_length(too_short + 1)
+  if room.has_aisle_in(path) { path } else { none }
 }
 
 // How many seats each pew of a run keeps. One that keeps fewer than `min_seats` has to go.

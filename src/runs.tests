@@ -49,6 +49,13 @@ test "an aisle in the legroom opens a run only at an end" {
   expect row(4100, [block(:aisle, 0, 0, 4100, 600)], 3, 6) == []
 }
 
+test "an aisle in the middle of a pew's legroom gives it a path, but opens neither end" {
+  room = hall(4100, 3000, [block(:aisle, 1, 0, 4099, 601)])
+  pew = Rect { left: 0, right: 4100, front: 1000, back: 1500 }
+  expect rows.has_path_to_aisle(room, pew)
+  expect open_ends(pew, pew, room) == (false, false)
+}
+
 test "with one open end, the farthest pew is cut first" {
   on_left = [aisle_at(0), post_at(3100)]
   expect row(5400, on_left, 6, 18) == [(1000, 4), (3300, 2)]

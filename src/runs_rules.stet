@@ -15,23 +15,23 @@ pub spec fn are_in_one_run(pew: Rect, next: Rect, room: Room) -> Bool {
 // The legroom of the pews from `first` to `last` can be carried left over open floor, and then has
 // an aisle in it, at that end or beyond it.
 pub spec fn is_open_on_left(first: Rect, last: Rect, room: Room) -> Bool {
-  any way: Rect {
-    way.left <= first.left
-      and is_strip(way, way.left, last.right, first, room)
-      and room.leaves_open(way)
+  any path: Rect {
+    path.left <= first.left
+      and is_strip(path, path.left, last.right, first, room)
+      and room.leaves_open(path)
       and any end: Rect {
-        is_strip(end, way.left, first.left + 1, first, room) and room.has_aisle_in(end)
+        is_strip(end, path.left, first.left + 1, first, room) and room.has_aisle_in(end)
       }
   }
 }
 
 pub spec fn is_open_on_right(first: Rect, last: Rect, room: Room) -> Bool {
-  any way: Rect {
-    way.right >= last.right
-      and is_strip(way, first.left, way.right, first, room)
-      and room.leaves_open(way)
+  any path: Rect {
+    path.right >= last.right
+      and is_strip(path, first.left, path.right, first, room)
+      and room.leaves_open(path)
       and any end: Rect {
-        is_strip(end, last.right - 1, way.right, first, room) and room.has_aisle_in(end)
+        is_strip(end, last.right - 1, path.right, first, room) and room.has_aisle_in(end)
       }
   }
 }

@@ -1,4 +1,5 @@
-// Draws random surveys. These types follow README.md, and share nothing with the program's reader.
+// Draws random surveys. A Sketch is a survey as the tests write it. Its types follow README.md, and
+// share nothing with the program's reader.
 import json { Json }
 import random
 import ./geometry { Point, Rect }
@@ -171,7 +172,7 @@ pub fn draw_with_table(seed: u32) -> Sketch {
 }
 
 // The same room as `draw` gives, with a table and with more aisles and pillars. Each aisle has a
-// doorway of its own, and any wheelchair space meets one. Some of them have no way out.
+// doorway of its own, and any wheelchair space meets one. Some of them have no way.
 pub fn draw_joined(seed: u32) -> Sketch {
   var sketch = Sketch { ..draw(seed), exits: [], wheelchair_spaces: [] }, pen = Pen(seed)
   pen.rng = random.new(~seed)

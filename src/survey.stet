@@ -62,7 +62,7 @@ pub fn parse(source: [u8]) -> Job {
   }
 
   claim if succeeds { result.room.has_sound_doorways() }
-  claim if succeeds { result.room.has_no_wheelchair_in_the_way() }
+  claim if succeeds { result.room.has_well_placed_wheelchair_spaces() }
   claim if succeeds { result.room.has_full_size_wheelchair_spaces() }
   claim if succeeds and not result.way_out.is_empty() { aisles.join_everything(result.room) }
 
@@ -98,7 +98,7 @@ fn invalid(path: Str, reason: Str) -> Invalid { Invalid { message: "{path}: {rea
 fn Survey.room(self) -> Room {
   claim if succeeds { @describes(result) }
   claim if succeeds { result.has_sound_doorways() }
-  claim if succeeds { result.has_no_wheelchair_in_the_way() }
+  claim if succeeds { result.has_well_placed_wheelchair_spaces() }
 
   outline = polygon(@outline, "outline")
   var room = Room {
@@ -157,8 +157,8 @@ fn add_wheelchair_spaces(edit room: Room, spaces: [WheelchairSpace], clearance: 
       and are_spaces_listed(spaces, clearance, room.features, old room.features.size)
   }
 
-  claim if succeeds and (old room).has_no_wheelchair_in_the_way() {
-    room.has_no_wheelchair_in_the_way()
+  claim if succeeds and (old room).has_well_placed_wheelchair_spaces() {
+    room.has_well_placed_wheelchair_spaces()
   }
 
   for at, space in spaces {

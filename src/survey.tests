@@ -219,7 +219,7 @@ test "a wheelchair space is at least 750 mm on each side" {
     == "wheelchair_spaces[1]: has a side of less than 750 mm"
 }
 
-test "a wheelchair space is refused just if it measures as being in the way" (seed: u32) {
+test "a wheelchair space is refused just if it measures as badly placed" (seed: u32) {
   var drawn = sketch.draw(seed), rng = random.new(seed)
   drawn.wheelchair_spaces = []
   floor = drawn.floor()

@@ -1,5 +1,5 @@
-// Finds the aisles and wheelchair spaces that nobody could get out of, by sliding a circle from
-// them to the doorways.
+// Finds the aisles and wheelchair spaces that have no way. A way is a route along which a circle
+// can slide through the aisles and a doorway. How a pew gets to an aisle is a path, in runs.stet.
 import ./barriers { Barriers }
 import ./geometry { Rect }
 import ./room { Room }
@@ -31,7 +31,7 @@ pub fn first_without_way(room: Room) -> Int? {
 type Chart {
   barriers: Barriers,
   swept: Sweep,
-  ways_out: Set<Int>,    // the regions of the aisles that lead through a doorway
+  served: Set<Int>,      // the regions of the aisles that have a way
   stranded: List<Lane>,  // the lanes of those that don't
 }
 
@@ -42,16 +42,16 @@ fn Chart.new(room: Room) -> Chart {
   at_doorways = Set.of(thresholds.filter_map(place => swept.region_at(place)))
 
   // No region crosses a barrier, so one place tells whether it's in the aisles or somewhere else.
-  var is_aisle = Map<Int, Bool>(), ways_out = Set<Int>(), stranded = List<Lane>()
+  var is_aisle = Map<Int, Bool>(), served = Set<Int>(), stranded = List<Lane>()
   for lane in swept.lanes {
     if not is_aisle.get_or_insert_by(lane.region, () => is_open_aisle(lane.middle(), room)) {
       continue
     }
 
-    if at_doorways.has(lane.region) { ways_out.add(lane.region) } else { stranded.push(lane) }
+    if at_doorways.has(lane.region) { served.add(lane.region) } else { stranded.push(lane) }
   }
 
-  Chart { barriers, swept, ways_out, stranded }
+  Chart { barriers, swept, served, stranded }
 }
 
 fn is_open_aisle(place: Place, room: Room) -> Bool {
@@ -96,7 +96,7 @@ fn thresholds_of(doorway: Shape, barriers: Barriers) -> List<Place> {
 fn Chart.serves_aisle(self, aisle: Shape) -> Bool {
   bounds = aisle.bounds.grown(pitch)
   lanes = @swept.lanes_between(bounds.front, bounds.back)
-  lanes.any(lane => @ways_out.has(lane.region) and is_in(aisle, lane.span, F64(lane.y)))
+  lanes.any(lane => @served.has(lane.region) and is_in(aisle, lane.span, F64(lane.y)))
     and not @has_stranded_room(aisle)
 }
 
@@ -141,14 +141,14 @@ fn Chart.serves_space(self, space: Shape, room: Room) -> Bool {
   start = around.region_at(Place { x: F64(left + right) / 2.0, y: F64(front + back) / 2.0 })
     else panic("a wheelchair space is open floor, with room for the circle")
 
-  around.lanes.any(lane => lane.region == start and @joins_way_out(lane))
+  around.lanes.any(lane => lane.region == start and @has_way_from(lane))
     or room.shapes_of(:exit).any(doorway => {
       doorway.bounds.overlaps(window)
         and thresholds_of(doorway, barriers).any(place => around.region_at(place) == start)
     })
 }
 
-fn Chart.joins_way_out(self, lane: Lane) -> Bool {
+fn Chart.has_way_from(self, lane: Lane) -> Bool {
   @swept.lanes_between(lane.y, lane.y)
-    .any(other => other.span.overlaps(lane.span) and @ways_out.has(other.region))
+    .any(other => other.span.overlaps(lane.span) and @served.has(other.region))
 }

@@ -1,5 +1,5 @@
 #!/bin/sh
-# Looks for the ways out of the largest room, with 100 km of aisles and 100 wheelchair spaces. Each
+# Looks for ways in the largest room, with 100 km of aisles and 100 wheelchair spaces. Each
 # aisle that runs to the back has a pillar in it, which leaves 750 mm.
 set -eu
 
