@@ -1,5 +1,6 @@
 // These tests run the real main on a simulated machine.
 import server/scenarios { CommandResult, run_command }
+import ./churches { church, church_with_overlength, nave, small_church, square }
 import ./geometry { Rect }
 import ./model
 import ./printout { Printout }
@@ -101,27 +102,6 @@ test "exits with 2 if the survey is missing or wrong" with scenarios {
     expect run_command("-", input: `{}`)
       == CommandResult { exit_code: 2, stderr: "pews: outline: is needed\n" }
   })
-}
-
-// A room of 6 m by 4 m, with a door at the back of its aisle.
-const nave = Sketch {
-  outline: [(0, 0), (6000, 0), (6000, 4000), (0, 4000)],
-  aisles: [:rectangle((2600, 0), (3800, 4000))],
-  exits: [Exit { line: ((2700, 4000), (3700, 4000)) }],
-  wheelchair_spaces: [],
-  pillars: [],
-  obstacles: [],
-  clearances: sketch.Clearances {
-    legroom: 400,
-    wall: 0,
-    pillar: 0,
-    obstacle: 0,
-    exit: 900,
-    wheelchair_space: 0,
-  },
-  pew: sketch.Pew { seat_width: 500, depth: 500, end_width: 50, max_span: 1500, min_seats: 2 },
-  row_spacing: sketch.Spacing { min: 900, max: 900, step: 100 },
-  sections: sketch.Sections { max_length: 2500, setup_cost: 10 },
 }
 
 fn check_refused(drawn: Sketch, item: Str) { check_text_refused(drawn.text(), item) }
@@ -316,20 +296,8 @@ test "if only two seats fit the door, each odd pew ends in one one-seat section"
     """)
 }
 
-// A room with a door at its back from `door` to 800 mm on, and a way_out table of one entry.
-fn church(width: Int, length: Int, door: Int, aisles: [sketch.Area]) -> Sketch {
-  Sketch {
-    ..nave,
-    outline: [(0, 0), (width, 0), (width, length), (0, length)],
-    aisles,
-    exits: [Exit { line: ((door, length), (door + 800, length)) }],
-    clearances: sketch.Clearances { ..nave.clearances, exit: 200 },
-    way_out: some([Entry { legroom: 400, one_aisle: 7, two_aisles: 14 }]),
-  }
-}
-
 test "a run with one aisle is cut from its far end, and one with none is left out" with scenarios {
-  var drawn = church(11_600, 3600, 5400, [:rectangle((5200, 0), (6400, 3600))])
+  var drawn = church(11_600, 3600, [:rectangle((5200, 0), (6400, 3600))], door: (5400, 6200))
   drawn.pillars = [
     :rectangle((2900, 1300), (3100, 1800)),
     :rectangle((9500, 1300), (9700, 1800)),
@@ -384,12 +352,13 @@ test "a run with one aisle is cut from its far end, and one with none is left ou
 }
 
 test "a run between two aisles is cut from its longest pew" with scenarios {
-  var drawn = church(9400, 3700, 4200, [
+  aisles: List<sketch.Area> = [
     :rectangle((0, 0), (1000, 3700)),
     :rectangle((8400, 0), (9400, 3700)),
     :rectangle((0, 2700), (9400, 3700)),
-  ])
-  drawn.exits = [Exit { line: ((4200, 3700), (5200, 3700)) }]
+  ]
+
+  var drawn = church(9400, 3700, aisles, door: (4200, 5200))
   drawn.pillars = [:rectangle((4600, 1300), (4800, 1800)), :rectangle((3100, 1900), (3300, 2700))]
   drawn.way_out = some([Entry { legroom: 300, one_aisle: 5, two_aisles: 11 }])
   check_prints(drawn, """
@@ -436,7 +405,7 @@ test "a run between two aisles is cut from its longest pew" with scenarios {
 }
 
 test "the entry that leaves the most seats governs the plan" with scenarios {
-  var drawn = church(6300, 3000, 200, [:rectangle((0, 0), (1200, 3000))])
+  var drawn = church(6300, 3000, [:rectangle((0, 0), (1200, 3000))], door: (200, 1000))
   drawn.row_spacing = sketch.Spacing { min: 900, max: 1000, step: 50 }
   drawn.way_out = some([
     Entry { legroom: 500, one_aisle: 9, two_aisles: 18 },
@@ -484,10 +453,12 @@ test "the entry that leaves the most seats governs the plan" with scenarios {
 }
 
 test "a cross aisle opens both ends of a run, and things that are 25 mm apart meet" with scenarios {
-  var drawn = church(7400, 3600, 3300, [
+  aisles: List<sketch.Area> = [
     :rectangle((3100, 0), (4300, 3575)),
     :rectangle((4325, 1800), (7400, 2800)),
-  ])
+  ]
+
+  var drawn = church(7400, 3600, aisles, door: (3300, 4100))
   drawn.wheelchair_spaces = [:rectangle((2175, 0), (3075, 1300))]
   drawn.way_out = some([400, 350].map(legroom => Entry { legroom, one_aisle: 4, two_aisles: 6 }))
   check_prints(drawn, """
@@ -532,8 +503,6 @@ test "a cross aisle opens both ends of a run, and things that are 25 mm apart me
     """)
 }
 
-const small_church = church(7400, 3600, 3300, [:rectangle((3100, 0), (4300, 3600))])
-
 test "an aisle that's 26 mm from the others is refused" with scenarios {
   var drawn = small_church
   drawn.aisles.push(:rectangle((4326, 1800), (7400, 2700)))
@@ -570,7 +539,8 @@ test "the way out's numbers of seats are written as the others are" with scenari
     (24, 1, 1, "1 seat to one aisle or 1", "1,200 seats"),
   )
 
-  var drawn = church(26_800, 1500 * rows, 200, [:rectangle((0, 0), (1200, 1500 * rows))])
+  var drawn =
+    church(26_800, 1500 * rows, [:rectangle((0, 0), (1200, 1500 * rows))], door: (200, 1000))
   drawn.pew.min_seats = 1
   drawn.row_spacing = sketch.Spacing { min: 1500, max: 1500, step: 100 }
   drawn.way_out = some([Entry { legroom: 1000, one_aisle, two_aisles }])
@@ -601,15 +571,6 @@ test "exits with 1 if no pew has a way out, and says so only if some would fit" 
       stderr: "pews: no pew fits in this room. Are its lengths in millimetres?\n",
     }
   })
-}
-
-fn church_with_overlength(overlength: Int) -> Sketch {
-  var drawn = church(7400, 4000, 3700, [:rectangle((3600, 0), (4800, 4000))])
-  drawn.exits = [Exit { line: ((3700, 4000), (4700, 4000)) }]
-  drawn.pew.max_span = 1200
-  drawn.sections = sketch.Sections { max_length: 1900, setup_cost: 10, overlength }
-  drawn.way_out = none
-  drawn
 }
 
 const report_with_overlength = """
@@ -673,8 +634,7 @@ test "an overlength that's out of range or isn't whole is refused" with scenario
 }
 
 test "a section that's a whole pew is made long too" with scenarios {
-  var drawn = church(3400, 3000, 700, [:rectangle((600, 0), (1800, 3000))])
-  drawn.exits = [Exit { line: ((700, 3000), (1700, 3000)) }]
+  var drawn = church(3400, 3000, [:rectangle((600, 0), (1800, 3000))], door: (700, 1700))
   drawn.pew = sketch.Pew { ..drawn.pew, max_span: 1200, min_seats: 1 }
   drawn.sections = sketch.Sections { max_length: 2900, setup_cost: 10, overlength: 300 }
   drawn.way_out = none
@@ -719,8 +679,7 @@ test "a section that's a whole pew is made long too" with scenarios {
 }
 
 test "pews that are shortened for the way out are made long too" with scenarios {
-  var drawn = church(9500, 4000, 4900, [:rectangle((4800, 0), (6000, 4000))])
-  drawn.exits = [Exit { line: ((4900, 4000), (5900, 4000)) }]
+  var drawn = church(9500, 4000, [:rectangle((4800, 0), (6000, 4000))], door: (4900, 5900))
   drawn.pew = sketch.Pew { ..drawn.pew, seat_width: 508, end_width: 45 }
   drawn.row_spacing = sketch.Spacing { min: 900, max: 950, step: 50 }
   drawn.sections = sketch.Sections { max_length: 3900, setup_cost: 10, overlength: 25 }
@@ -788,15 +747,6 @@ test "a size isn't used if its overlength would keep it from the door" with scen
     parts = report.cut_text("Make  Part\n").1 else panic("no workshop list")
     expect parts.lines()[0].trim() == longest
   })
-}
-
-// A room of 8 m square, with a door at the back of its aisle. It has 96 seats.
-const square = Sketch {
-  ..church(8000, 8000, 3500, [:rectangle((3400, 0), (4600, 8000))]),
-  exits: [Exit { line: ((3500, 8000), (4500, 8000)) }],
-  pew: sketch.Pew { ..nave.pew, max_span: 1200 },
-  sections: sketch.Sections { max_length: 2000, setup_cost: 10 },
-  way_out: some([Entry { legroom: 400, one_aisle: 9, two_aisles: 18 }]),
 }
 
 test "a wheelchair space that's typed in centimetres is refused" with scenarios {
