@@ -4,7 +4,7 @@ import json { Json }
 import random
 import ./geometry { Point, Rect }
 import ./measure { Figure, Floor, Hazard }
-import ./survey
+import ./refusal
 
 pub data Sketch {
   outline: List<Position>,
@@ -152,23 +152,18 @@ pub fn draw(seed: u32) -> Sketch {
 // large, so the reader says what has to go. What it refuses is tested in ways.tests.
 pub fn draw_with_table(seed: u32) -> Sketch {
   var sketch = draw_joined(seed)
-  loop {
-    _ = survey.parse(sketch.text()) catch e {
-      (list, rest) = e.message.cut('[')
-      at = rest?.cut(']').0.to_int() else panic("{e.message}")
-      if list == "wheelchair_spaces" {
-        _ = sketch.wheelchair_spaces.remove(at)
-      } else {
-        expect list == "aisles" and e.message.contains(" no way ")
-        _ = sketch.aisles.remove(at)
-        _ = sketch.exits.remove(at)
-      }
-
-      continue
+  while refusal.of(sketch.text()) is some(refused) {
+    if refused.index_in("wheelchair_spaces") is some(at) {
+      _ = sketch.wheelchair_spaces.remove(at)
+    } else {
+      at = refused.index_in("aisles") else panic("{refused.message}")
+      expect refused.is_for_no_way()
+      _ = sketch.aisles.remove(at)
+      _ = sketch.exits.remove(at)
     }
-
-    return sketch
   }
+
+  sketch
 }
 
 // The same room as `draw` gives, with a table and with more aisles and pillars. Each aisle has a

@@ -1,16 +1,16 @@
 import math { tau }
 import random
 import ./model
+import ./refusal
 import ./sketch { Sketch }
 
 const chapel: Str = embed "../examples/chapel.json"
 
-// What's said about the chapel's file after one edit to it.
-fn verdict(original: Str, replacement: Str) -> Text {
-  require chapel.contains(original)
+// What's said about the chapel's file, or another, after one edit to it.
+fn verdict(original: Str, replacement: Str, source: Str = chapel) -> Text {
+  require source.contains(original)
 
-  _ = parse(chapel.replace(original, replacement)) catch e { return e.message }
-  "accepted"
+  refusal.of(source.replace(original, replacement))?.message else "accepted"
 }
 
 test "every feature is read, with the clearance for its kind" {
@@ -120,12 +120,6 @@ test "a doorway's end may be 25 mm in a straight line from a corner or a slanted
     == "exits[1]: is outside the outline by more than 25 mm, at [10028, 1000]"
 }
 
-// The item that the refusal names, or none if the survey is accepted.
-fn refused_item(drawn: Sketch) -> Text? {
-  _ = parse(drawn.text()) catch e { return e.message.cut(':').0 }
-  none
-}
-
 fn nudged(position: sketch.Position, most: Int, edit rng: random.Rng) -> sketch.Position {
   (position.0 + rng.below(2 * most + 1) - most, position.1 + rng.below(2 * most + 1) - most)
 }
@@ -144,7 +138,7 @@ test "a doorway is refused just if it measures too narrow or too far out" (seed:
       ]
 
       is_sound = drawn.floor().allows_doorway(drawn.doorways()[0].figure())
-      expect refused_item(drawn) == if is_sound { none } else { some("exits[0]") }
+      expect refusal.of(drawn.text())?.item == if is_sound { none } else { some("exits[0]") }
     }
   }
 }
@@ -186,7 +180,8 @@ test "an aisle is refused just if it measures under 450 mm in some direction" (s
 
   for aisle in aisles + List.filled_by(10, _ => long_star((x, y), edit rng)) {
     drawn.aisles = [:rectangle((x, y), (x + 900, y + 900)), aisle]
-    expect refused_item(drawn) == if aisle.is_wide_enough() { none } else { some("aisles[1]") }
+    expect refusal.of(drawn.text())?.item
+      == if aisle.is_wide_enough() { none } else { some("aisles[1]") }
   }
 }
 
@@ -232,7 +227,7 @@ test "a wheelchair space is refused just if it measures as badly placed" (seed: 
       space = Rect { left, right: left + 900, front, back: front + 1400 }
       drawn.wheelchair_spaces = [:rectangle((left, front), (space.right, space.back))]
 
-      expect refused_item(drawn)
+      expect refusal.of(drawn.text())?.item
         == if floor.allows_wheelchair(space) { none } else { some("wheelchair_spaces[0]") }
     }
   }
@@ -335,14 +330,10 @@ test "some entry has to fit a spacing that's tried" {
       + " of legroom"
 }
 
-// What's said about the chapel with a table, after one edit to it.
-fn way_out_verdict(original: Str, replacement: Str) -> Text {
-  require chapel.contains(original)
-
-  with_table = chapel.replace(`"pew":`, "\"way_out\": {table_of([400])}, \"pew\":")
-  _ = parse(with_table.replace(original, replacement)) catch e { return e.message }
-  "accepted"
-}
+const with_table = chapel.replace(
+  `"pew":`,
+  `"way_out": [{"legroom": 400, "one_aisle": 7, "two_aisles": 14}], "pew":`,
+)
 
 const how_near = ". To meet, they have to come within 25 mm"
 
@@ -353,10 +344,10 @@ test "aisles lead out through a chain in any order, but not just by meeting each
     + `{"rectangle": [[4025, 5000], [5225, 5900]]},`
   square = `{"rectangle": [[3000, 5000], [4000, 6000]]}`
   circle = `{"circle": {"at": [3500, 5500], "diameter": 1000}}`
-  expect way_out_verdict(`"aisles": [`, chain.replace(circle, square)) == "accepted"
+  expect verdict(`"aisles": [`, chain.replace(circle, square), with_table) == "accepted"
 
   // The circle meets its neighbours, but only at a point.
-  expect way_out_verdict(`"aisles": [`, chain).starts_with("aisles[0]: has no way to a doorway")
+  expect verdict(`"aisles": [`, chain, with_table).starts_with("aisles[0]: has no way to a doorway")
 
   // In the last of these, the aisle is left just 1 mm wide.
   (end, moved, without_table) = each(
@@ -366,30 +357,28 @@ test "aisles lead out through a chain in any order, but not just by meeting each
   )
 
   broken = chain.replace(end, moved)
-  expect way_out_verdict(`"aisles": [`, broken)
+  expect verdict(`"aisles": [`, broken, with_table)
     == "aisles[0]: meets no exit, itself or through other aisles" + how_near
   expect verdict(`"aisles": [`, broken) == without_table
 }
 
 test "an aisle doesn't lead out through a wheelchair space or an obstacle" {
   beyond = each("[[3000, 2400], [4350, 2900]]", "[[8000, 1000], [9000, 2000]]")
-  expect way_out_verdict(`"aisles": [`, "\"aisles\": [\{\"rectangle\": {beyond}},")
+  expect verdict(`"aisles": [`, "\"aisles\": [\{\"rectangle\": {beyond}},", with_table)
     == "aisles[0]: meets no exit, itself or through other aisles" + how_near
 }
 
 test "an aisle has to meet a doorway's line, and not just its clearance" {
-  expect way_out_verdict("[[0, 9800], [12000, 11000]]", "[[0, 9800], [11975, 11000]]") == "accepted"
-  expect way_out_verdict("[[0, 9800], [12000, 11000]]", "[[0, 9800], [11974, 11000]]")
+  expect verdict("[[0, 9800], [12000, 11000]]", "[[0, 9800], [11975, 11000]]", with_table)
+    == "accepted"
+  expect verdict("[[0, 9800], [12000, 11000]]", "[[0, 9800], [11974, 11000]]", with_table)
     == "exits[1]: meets no aisle" + how_near
 }
 
 // The item that's refused before any way is looked for.
 fn cut_off_item(drawn: Sketch) -> Text? {
-  _ = parse(drawn.text()) catch e {
-    if not e.message.contains(" no way ") { return e.message.cut(':').0 }
-  }
-
-  none
+  refused = try refusal.of(drawn.text())
+  if refused.is_for_no_way() { none } else { refused.item }
 }
 
 test "with a table, an item is refused as cut off just if it measures so" (seed: u32) {
@@ -405,7 +394,7 @@ test "with a table, an item is refused as cut off just if it measures so" (seed:
 }
 
 // These are in the order that NOTES.md gives.
-table Fault       | refusal: Str {
+table Fault       | words: Str {
   tight_spacing   | "row_spacing.min: must be at least 900"
   short_delivery  | "sections.max_length: is too short"
   crossed_outline | "outline: crosses or touches itself"
@@ -451,10 +440,10 @@ fn Survey.insert_space(edit self, corner: Position, opposite: Position) {
 }
 
 test "a survey with several faults is refused for the one that comes first" {
-  var survey = json.decode<Survey>(chapel)
-  survey.way_out = some([Entry { legroom: 400, one_aisle: 7, two_aisles: 14 }])
+  var survey = json.decode<Survey>(with_table)
   for fault in reverse Fault.all {
     survey.spoil(fault)
-    expect verdict(chapel, json.encode(survey)).starts_with(fault.refusal)
+    expect refusal.of(json.encode(survey)) is some(refused)
+      and refused.message.starts_with(fault.words)
   }
 }

@@ -1,8 +1,8 @@
 // These tests give the reader whole surveys, and look at what it refuses.
 import random
 import ./measure
+import ./refusal
 import ./sketch { Area, Circle, Exit, Position, Sketch }
-import ./survey
 import ./ways_model
 
 // An empty room of 8 m square with a `way_out` table, an aisle, and a door at the aisle's back.
@@ -32,11 +32,8 @@ fn door(x: Int, y: Int, to_x: Int, to_y: Int) -> Exit { Exit { line: ((x, y), (t
 
 // The item that's refused for having no way, or "accepted", or else the whole of another refusal.
 fn outcome(drawn: Sketch) -> Text {
-  _ = survey.parse(drawn.text()) catch e {
-    return if e.message.contains(" no way ") { e.message.cut(':').0 } else { e.message }
-  }
-
-  "accepted"
+  refused = refusal.of(drawn.text()) else return "accepted"
+  if refused.is_for_no_way() { refused.item } else { refused.message }
 }
 
 // The survey turned about the origin, to the nearest millimetre. It has no wheelchair spaces.
@@ -226,11 +223,13 @@ fn clutter(seed: u32) -> Sketch {
 test "the first item that a plain search finds no way from is refused" (seed: u32) {
   set_time_limit(120s)
   drawn = clutter(seed +% u32(each(0..4)))
-  found = outcome(drawn)
-  if found.contains(": ") { return }  // An older refusal came first.
+  found = refusal.of(drawn.text())
+
+  // No way is looked for in a survey that has another fault.
+  if found is some(refused) and not refused.is_for_no_way() { return }
 
   for (item, verdict) in ways_model.verdicts(drawn) {
-    if item == found {
+    if found?.item == item {
       expect verdict != :has_way
       return
     }
@@ -310,7 +309,7 @@ test "a gap before a doorway is only bridged if nothing stands in it" {
   expect outcome(drawn) == "aisles[0]"
 }
 
-test "the older refusals come first" {
+test "an exit that meets no aisle is refused before any way is looked for" {
   var drawn = Sketch { ..square(), obstacles: [block(0, 4500, 8000, 4600)] }
   drawn.exits.push(door(0, 1000, 0, 2000))
   expect outcome(drawn).starts_with("exits[1]: meets no aisle")
