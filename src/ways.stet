@@ -1,5 +1,8 @@
 // Finds the aisles and wheelchair spaces that have no way. A way is a route along which a circle
 // can slide through the aisles and a doorway. How a pew gets to an aisle is a path, in runs.stet.
+//
+// This is in floating point, and none of it is proved. So each margin says what it has to cover.
+import ./aisles
 import ./barriers { Barriers }
 import ./geometry { Rect }
 import ./room { Room }
@@ -13,8 +16,34 @@ const radius = 300  // of the circle that has to get out
 // doorway's sweep to the room's.
 pub const sure_width = 2 * radius + 2 * pitch
 
+// With its centre this far from a doorway's line or a wheelchair space, a circle of the sure width
+// is wholly clear of it, and of any gap that's bridged there.
+const clear_distance = sure_width / 2 + aisles.tolerance
+
+// How far back from a doorway the circle is followed. The last line of a sweep may be up to a pitch
+// short of its window's edge, and has to be at the clear distance.
+const approach_depth = clear_distance + pitch
+
+// How far the circle is followed out of a wheelchair space. Once it's clear of the space, it's on a
+// lane that the aisles' own sweep has too. That takes the same depth, and this has a pitch to
+// spare.
+const leaving_distance = approach_depth + pitch
+
+// A circle is in an aisle if its centre is this near it, as NOTES.md says. That allows for a centre
+// that's in a bridged gap, and for the 25 mm from there to the nearest line of the sweep.
+const aisle_margin = 50
+
 // A part of an aisle needs a way if it has room for a circle of this radius.
 const roomy_radius = 375
+
+// Barriers that are further than this from an aisle, or from a lane, can't touch the roomy circle
+// there. Its centre may be `aisle_margin` outside the aisle, or half a pitch off the lane. The rest
+// is to spare, which only costs time.
+const roomy_reach = roomy_radius + aisle_margin + 2 * pitch
+
+// The roomy circle's radius is tried to within this. A part that's 749 mm wide is short by 0.5 mm
+// of radius, and its borders give it back about 0.1, so this tells it from one of 750 mm.
+const roomy_precision = 0.2
 
 // The position of the first feature that has no way, or is an aisle with a roomy part that has
 // none.
@@ -56,64 +85,70 @@ fn Chart.new(room: Room) -> Chart {
 
 fn is_open_aisle(place: Place, room: Room) -> Bool {
   spot = Shape([place.rounded()])
-  room.features.any(feature => feature.kind == :aisle and feature.shape.meets(spot, pitch))
+  room.features.any(feature => feature.kind == :aisle and feature.shape.meets(spot, aisle_margin))
     and room.outline.meets(spot, 0)
     and not room.features.any(
       feature => feature.kind is :pillar | :obstacle and feature.shape.meets(spot, 0)
     )
 }
 
-// Places from which the circle can pass through the doorway, on either side of it. It has half a
-// pitch to spare at each, so that a sweep in any direction has a region there.
+// Places from which the circle can pass through the doorway, on either side of it.
 fn thresholds_of(doorway: Shape, barriers: Barriers) -> List<Place> {
-  depth = roomy_radius + pitch
-  near = barriers.near(doorway.bounds.grown(2 * depth))
+  // The circle's centre is within the approach's depth, and its radius is less than that again.
+  near = barriers.near(doorway.bounds.grown(2 * approach_depth))
 
-  // The circle is through once its centre is on the line, since that's where it's widest.
-  var places = List<Place>()
-  for edge in doorway.edges {
-    line = Stroke.of(edge)
-    frame = Frame.along(line)
-    jambs = [line.from, line.to].map(end => frame.view_of(Stroke { from: end, to: end }))
-    window = Rect { left: 0, right: strokes.nearest(line.length()), front: 0, back: depth }
-    seen = near.seen_in(frame).near(window.grown(depth))
-    approach = Sweep(seen.before_doorway() + jambs, window, radius)
-    through = Set.of(approach.lanes_between(0, 0).map(lane => lane.region))
+  // A doorway has two edges, which go there and back, so each has a different side ahead of it.
+  doorway.edges.flat_map(edge => thresholds_ahead_of(Stroke.of(edge), near))
+}
 
-    whole = seen.all()
-    for lane in approach.lanes {
-      if not through.has(lane.region) { continue }
+// This turns the plan so that the doorway's line is on the x axis, and looks where y is positive.
+fn thresholds_ahead_of(line: Stroke, barriers: Barriers) -> List<Place> {
+  frame = Frame.along(line)
+  jambs = [line.from, line.to].map(end => frame.view_of(Stroke { from: end, to: end }))
+  window = Rect { left: 0, right: strokes.nearest(line.length()), front: 0, back: approach_depth }
+  seen = barriers.seen_in(frame).near(window.grown(approach_depth))
 
-      for span in strokes.free_spans(whole, F64(lane.y), lane.span, F64(radius + pitch / 2)) {
-        places.push(frame.to_plan(span.middle(), F64(lane.y)))
-      }
-    }
-  }
+  lanes = lanes_to_doorway(seen.before_doorway() + jambs, window)
+  places_with_slack(lanes, seen.all()).map(place => frame.to_plan(place.x, place.y))
+}
 
-  places
+// The lanes from which the circle can bring its centre onto the x axis. It's then through the
+// doorway, since that's where it's widest.
+fn lanes_to_doorway(barriers: [Stroke], window: Rect) -> List<Lane> {
+  approach = Sweep(barriers, window, radius)
+  through = Set.of(approach.lanes_between(0, 0).map(lane => lane.region))
+  approach.lanes.filter(lane => through.has(lane.region))
+}
+
+// Places on these lanes where the circle has half a pitch to spare, so that a sweep in any
+// direction has a region there.
+fn places_with_slack(lanes: [Lane], barriers: [Stroke]) -> List<Place> {
+  lanes.flat_map(lane => {
+    strokes.free_spans(barriers, F64(lane.y), lane.span, F64(radius + pitch / 2))
+      .map(span => Place { x: span.middle(), y: F64(lane.y) })
+  })
 }
 
 fn Chart.serves_aisle(self, aisle: Shape) -> Bool {
-  bounds = aisle.bounds.grown(pitch)
+  bounds = aisle.bounds.grown(aisle_margin)
   lanes = @swept.lanes_between(bounds.front, bounds.back)
   lanes.any(lane => @served.has(lane.region) and is_in(aisle, lane.span, F64(lane.y)))
     and not @has_stranded_room(aisle)
 }
 
-// A circle is in an aisle if its centre is. That may be between two lines, or in a bridged gap.
+// Whether a circle is in the aisle, with its centre somewhere on this span.
 fn is_in(aisle: Shape, span: Span, y: F64) -> Bool {
-  Stroke.level(span, y).may_touch(aisle.bounds.grown(pitch))
-    and aisle.meets(Shape([span.left, span.right].map(x => Place { x, y }.rounded())), pitch)
+  Stroke.level(span, y).may_touch(aisle.bounds.grown(aisle_margin))
+    and aisle.meets(Shape([span.left, span.right].map(x => Place { x, y }.rounded())), aisle_margin)
 }
 
 fn Chart.has_stranded_room(self, aisle: Shape) -> Bool {
   lanes = @stranded.filter(lane => is_in(aisle, lane.span, F64(lane.y)))
   if lanes.is_empty() { return false }
 
-  reach = roomy_radius + 3 * pitch
-  near = @barriers.near(aisle.bounds.grown(reach))
+  near = @barriers.near(aisle.bounds.grown(roomy_reach))
   lanes.any(lane => {
-    around = Stroke.level(lane.span, F64(lane.y)).bounds().grown(reach)
+    around = Stroke.level(lane.span, F64(lane.y)).bounds().grown(roomy_reach)
     has_room(near.near(around).all(), aisle, lane.span, F64(lane.y), F64(pitch) / 2.0)
   })
 }
@@ -123,7 +158,7 @@ fn Chart.has_stranded_room(self, aisle: Shape) -> Bool {
 // wherever that one fits, until it's too small to matter.
 fn has_room(barriers: [Stroke], aisle: Shape, within: Span, y: F64, slack: F64) -> Bool {
   strokes.free_spans(barriers, y, within, F64(roomy_radius) - slack).any(span => {
-    if slack < 0.2 { return is_in(aisle, span, y) }
+    if slack < roomy_precision { return is_in(aisle, span, y) }
 
     half = slack / 2.0
     has_room(barriers, aisle, span, y - half, half)
@@ -135,7 +170,7 @@ fn has_room(barriers: [Stroke], aisle: Shape, within: Span, y: F64, slack: F64) 
 // behind, so it has come to one of the aisles' regions, or else to a doorway.
 fn Chart.serves_space(self, space: Shape, room: Room) -> Bool {
   Rect { left, right, front, back } = space.bounds
-  window = space.bounds.grown(roomy_radius + 2 * pitch)
+  window = space.bounds.grown(leaving_distance)
   barriers = @barriers.opened_to(space, room)
   around = Sweep(barriers.all(), window, radius)
   start = around.region_at(Place { x: F64(left + right) / 2.0, y: F64(front + back) / 2.0 })
