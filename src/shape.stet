@@ -92,7 +92,7 @@ pub fn Shape.is_near(self, point: Point, margin: Int) -> Bool {
 
   proof same_fraction(@edges, Spot { x: point.x, y: point.y, parts: 1 }, 2)
 
-  @has_middle_of(Rect.around([point])) or @edges.any(edge => edge.is_near(point, @radius + margin))
+  @has_inside(point) or @edges.any(edge => edge.is_near(point, @radius + margin))
 }
 
 // Whether the shapes overlap, or come within `margin` of each other in a straight line. Unless

@@ -5,6 +5,14 @@ import ./shape { Shape }
 
 const max_sag = 0.1  // how far the straight pieces of an arc may fall inside it
 
+// `around` draws this much further out than it's asked to, so that the pieces of its arcs sag no
+// nearer than the margin. The extra tenth keeps rounding from putting one on the margin itself.
+const sag_allowance = 1.1 * max_sag
+
+// `around` leaves out lines that are shorter than this. Where a corner hardly turns, its arc is a
+// speck with no direction for a Frame to follow, and no circle could slip through the gap.
+const shortest_line = 0.5
+
 pub data Place { x: F64, y: F64 }
 
 pub fn Place.of(point: Point) -> Place { Place { x: F64(point.x), y: F64(point.y) } }
@@ -121,9 +129,9 @@ pub fn Frame.to_plan(self, x: F64, y: F64) -> Place {
 }
 
 // Lines that go around the shape, at just over `margin` from it. Where it's concave, some of them
-// come nearer. Any that would be under half a millimetre long are left out.
+// come nearer.
 pub fn around(shape: Shape, margin: F64) -> List<Stroke> {
-  reach = F64(shape.radius) + margin + 1.1 * max_sag
+  reach = F64(shape.radius) + margin + sag_allowance
   if shape.edges is [only] { return circle(Place.of(only.from), reach) }
 
   area = shape.edges.sum(edge => edge.from.x * edge.to.y - edge.from.y * edge.to.x)
@@ -138,11 +146,12 @@ pub fn around(shape: Shape, margin: F64) -> List<Stroke> {
     corners += arc(Place.of(edge.from), reach, before, turn)
   }
 
-  joined(corners + [corners[0]]).filter(line => line.length() >= 0.5)
+  joined(corners + [corners[0]]).filter(line => line.length() >= shortest_line)
 }
 
 pub fn circle(centre: Place, radius: F64) -> List<Stroke> { joined(arc(centre, radius, 0.0, tau)) }
 
+// A chord that spans the angle `a` sags by about `radius * a * a / 8`, which gives the pieces.
 fn arc(centre: Place, radius: F64, start: F64, turn: F64) -> List<Place> {
   pieces = 1 + nearest((turn.abs() * (radius / (8.0 * max_sag)).sqrt()).floor())
   List.filled_by(pieces + 1, at => {
