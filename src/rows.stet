@@ -1,4 +1,5 @@
 // Trims one row around the walls and features, and fills what's left with pews.
+import ./bisect
 import ./design { Design }
 import ./geometry { Edge, Rect }
 import ./room { Room }
@@ -42,9 +43,13 @@ pub fn Pew.shortened(self, seats: Int, design: Design, room: Room) -> Pew? {
 // of the pew's legroom counts here, but opens neither end of a run.
 pub fn has_path_to_aisle(room: Room, pew: Rect) -> Bool {
   (path, limit) = (room.legroom_of(pew), room.outline.bounds.width())
-  to_left = longest(limit, length => room.is_open_floor(Rect { ..path, left: path.left - length }))
-  to_right =
-    longest(limit, length => room.is_open_floor(Rect { ..path, right: path.right + length }))
+  to_left =
+    bisect.greatest(limit, length => room.is_open_floor(Rect { ..path, left: path.left - length }))
+  to_right = bisect.greatest(limit, length => room.is_open_floor(Rect {
+    ..path,
+    right: path.right + length,
+  }))
+
   room.has_aisle_in(Rect { ..path, left: path.left - to_left, right: path.right + to_right })
 }
 
@@ -95,26 +100,13 @@ fn cuts_by(shape: Shape, strip: Rect, clearance: Int) -> List<Rect> {
 fn cut_by(edge: Edge, strip: Rect, distance: Int) -> Rect? {
   if edge.is_clear_of(strip, distance) { return none }
 
-  from_left = longest(
+  from_left = bisect.greatest(
     strip.width(),
     length => edge.is_clear_of(Rect { ..strip, right: strip.left + length }, distance),
   )
-  from_right = longest(
+  from_right = bisect.greatest(
     strip.width(),
     length => edge.is_clear_of(Rect { ..strip, left: strip.right - length }, distance),
   )
   Rect { ..strip, left: strip.left + from_left, right: strip.right - from_right }
-}
-
-// Bisects for the greatest length that fits, or 0 if none does.
-pub fn longest(too_long: Int, fits: fn(Int) -> Bool) -> Int {
-  claim result >= 0
-
-  var low = 0, high = too_long
-  while high - low > 1 {
-    middle = (low + high) / 2
-    if fits(middle) { low = middle } else { high = middle }
-  }
-
-  low
 }

@@ -3,6 +3,7 @@
 // end is open if it has a path to an aisle, which is a straight stretch of that legroom.
 part runs_rules
 
+import ./bisect
 import ./design { Design, Dimension, SeatCount }
 import ./geometry { Rect }
 import ./room { Room }
@@ -64,7 +65,7 @@ pub fn open_ends(first: Rect, last: Rect, room: Room) -> (Bool, Bool) {
 
 // The shortest of these paths that has an aisle in it.
 fn shortest_path(room: Room, path_of_length: fn(Int) -> Rect) -> Rect? {
-  too_short = rows.longest(
+  too_short = bisect.greatest(
     room.outline.bounds.width(),
     length => not room.has_aisle_in(path_of_length(length)),
   )
@@ -96,7 +97,7 @@ fn cut_from_last(sizes: [Int], limit: Int) -> List<Int> {
 // Taking one seat at a time from the longest pew levels the pews off. A row may have thousands, so
 // this skips to the last level, where each of the longest gives up a seat in turn, from the left.
 fn cut_from_longest(sizes: [Int], limit: Int, min_seats: Int) -> List<Int> {
-  low_enough = rows.longest(limit + 1, level => sizes.sum(size => min(size, level)) <= limit)
+  low_enough = bisect.greatest(limit + 1, level => sizes.sum(size => min(size, level)) <= limit)
   level = max(low_enough + 1, min_seats)
   loss = if level == min_seats { level } else { 1 }
 
