@@ -1,6 +1,6 @@
 // Tries row spacings and offsets, under each entry of any `way_out` table, and keeps the layout
 // with the most seats, then the fewest singles (one-seat sections), and then the simplest parts.
-part proofs/layout
+part layout_cache, layout_rules, proofs/layout
 
 import ./catalogue { Catalogue, Choice, Demand, Rank }
 import ./job { Job }
@@ -80,108 +80,12 @@ pub fn seats_without_table(job: Job) -> Int {
   layout.pews.sum(pew => pew.seats)
 }
 
-pub spec fn is_most_without_table(seats: Int, job: Job) -> Bool {
-  no_grid_has_more(seats, job, none)
-    and (seats == 0 or any grid: Grid {
-      is_on_the_steps(grid, job, none) and seats_on(grid, job, none) == seats
-    })
-}
-
 fn fill_row(front: Int, job: Job, entry: Entry?) -> List<Pew> {
   claim every pew in result { pew.is_made_to(job.design) }
 
   limits = entry else return rows.fill(job.room, job.design, front)
   room = job.room_under(entry)
   runs.cut_row(rows.fill(room, job.design, front), limits, job.design, room)
-}
-
-// The layout is made to the job's design, and has the seats and singles of a grid that's tried.
-pub spec fn Layout.is_on_its_grid(self, job: Job) -> Bool {
-  every pew in @pews { pew.is_made_to(job.design) }
-    and @catalogue.is_within(job.max_section_seats())
-    and is_on_the_steps(@grid, job, @entry)
-    and seats_in(@pews) == seats_on(@grid, job, @entry) > 0
-    and singles_for(@pews, job) == singles_on(@grid, job, @entry)
-}
-
-pub spec fn no_layout_has_more(seats: Int, job: Job) -> Bool {
-  every entry: Entry? {
-    if job.may_use(entry) { no_grid_has_more(seats, job, entry) }
-  }
-}
-
-pub spec fn no_layout_needs_fewer(singles: Int, seats: Int, job: Job) -> Bool {
-  every entry: Entry? {
-    if job.may_use(entry) { no_grid_needs_fewer(singles, seats, job, entry) }
-  }
-}
-
-pub spec fn no_grid_has_more(seats: Int, job: Job, entry: Entry?) -> Bool {
-  every grid: Grid {
-    if is_on_the_steps(grid, job, entry) { seats_on(grid, job, entry) <= seats }
-  }
-}
-
-spec fn no_grid_needs_fewer(singles: Int, seats: Int, job: Job, entry: Entry?) -> Bool {
-  every grid: Grid {
-    if is_on_the_steps(grid, job, entry) and seats_on(grid, job, entry) == seats {
-      singles_on(grid, job, entry) >= singles
-    }
-  }
-}
-
-// Offsets begin where a row first has both the survey's legroom and its clearance from the very
-// front. That's the same under every entry, so a table never adds a grid.
-pub spec fn is_on_the_steps(grid: Grid, job: Job, entry: Entry?) -> Bool {
-  offset = offset_of(grid, job)
-  job.spacing.min <= grid.spacing <= job.spacing.max
-    and (grid.spacing - job.spacing.min) % job.spacing.step == 0
-    and (if entry is some(chosen) { grid.spacing >= job.design.depth + chosen.legroom })
-    and 0 <= offset < grid.spacing
-    and offset % job.spacing.step == 0
-}
-
-spec fn offset_of(grid: Grid, job: Job) -> Int {
-  from_front = grid.first - job.room.outline.bounds.front
-  min(from_front - job.room.legroom, from_front - job.room.wall_clearance)
-}
-
-pub spec fn seats_on(grid: Grid, job: Job, entry: Entry?) -> Int {
-  seats_from(grid.first, grid.spacing, job, entry)
-}
-
-// The seats that `fill_row` finds in this row, and in those behind it that end within the room.
-spec fn seats_from(front: Int, spacing: Int, job: Job, entry: Entry?) -> Int {
-  decreases job.room.outline.bounds.back - front
-
-  bounds = job.room.outline.bounds
-  if spacing <= 0 or front < bounds.front or front + job.design.depth > bounds.back { return 0 }
-  seats_in(pews_in_row(front, job, entry) else [])
-    + seats_from(front + spacing, spacing, job, entry)
-}
-
-// This is only for claims. To them it's none if `fill_row` doesn't return.
-fn pews_in_row(front: Int, job: Job, entry: Entry?) -> List<Pew>? { fill_row(front, job, entry) }
-
-spec fn seats_in(pews: [Pew]) -> Int { pews.sum(pew => pew.seats) }
-
-spec fn singles_on(grid: Grid, job: Job, entry: Entry?) -> Int {
-  singles_from(grid.first, grid.spacing, job, entry)
-}
-
-// The singles that are needed by the pews that `seats_from` counts.
-spec fn singles_from(front: Int, spacing: Int, job: Job, entry: Entry?) -> Int {
-  decreases job.room.outline.bounds.back - front
-
-  bounds = job.room.outline.bounds
-  if spacing <= 0 or front < bounds.front or front + job.design.depth > bounds.back { return 0 }
-  singles_for(pews_in_row(front, job, entry) else [], job)
-    + singles_from(front + spacing, spacing, job, entry)
-}
-
-// The search calls `singles_needed` too, but its own claim is that no division has fewer.
-pub spec fn singles_for(pews: [Pew], job: Job) -> Int {
-  pews.sum(pew => catalogue.singles_needed(pew.seats, job.max_section_seats()))
 }
 
 fn first_front(job: Job) -> Int {
@@ -252,63 +156,4 @@ fn simplest(grids: [Grid], job: Job, cache: RowCache) -> (Grid, Choice)? {
   }
 
   candidates.min_by(((_, choice)) => choice.rank)
-}
-
-// Many grids have a row at the same place, so each place is trimmed only once.
-type RowCache { entry: Entry?, rows: List<RowSummary?> }
-type RowSummary { seats: Int, singles: Int, pew_sizes: List<Int> }
-
-fn RowCache.new(job: Job, entry: Entry?) -> RowCache {
-  RowCache { entry, rows: List.filled(job.room.outline.bounds.depth(), none) }
-}
-
-fn RowCache.count_seats(edit self, job: Job, grid: Grid) -> Int {
-  proved require @is_true_of(job), grid.spacing > 0, grid.first >= job.room.outline.bounds.front
-  claim @is_true_of(job)
-  claim result == seats_on(grid, job, @entry)
-
-  var seats = 0
-  for front in grid.first..=last_front(job) by grid.spacing { seats += @seats_in_row(job, front) }
-
-  seats
-}
-
-fn RowCache.seats_in_row(edit self, job: Job, front: Int) -> Int {
-  proved require @is_true_of(job)
-  claim @is_true_of(job)
-  claim result == seats_in(pews_in_row(front, job, @entry) else [])
-
-  at = front - job.room.outline.bounds.front
-  if @rows[at] is some(row) { return row.seats }
-
-  pews = fill_row(front, job, @entry)
-  seats = pews.sum(pew => pew.seats)
-  singles = pews.sum(pew => catalogue.singles_needed(pew.seats, job.max_section_seats()))
-  @rows[at] = RowSummary { seats, singles, pew_sizes: pews.map(pew => pew.seats) }
-  seats
-}
-
-fn RowCache.count_singles(self, job: Job, grid: Grid) -> Int {
-  proved require @is_true_of(job), grid.spacing > 0, grid.first >= job.room.outline.bounds.front
-  claim result == singles_on(grid, job, @entry)
-
-  var singles = 0
-  for front in grid.first..=last_front(job) by grid.spacing {
-    singles += @counted_row(job, front).singles
-  }
-
-  singles
-}
-
-fn RowCache.demand(self, job: Job, grid: Grid) -> Demand {
-  var demand = Demand {}
-  for front in grid.first..=last_front(job) by grid.spacing {
-    demand.add(@counted_row(job, front).pew_sizes)
-  }
-
-  demand
-}
-
-fn RowCache.counted_row(self, job: Job, front: Int) -> read RowSummary {
-  @rows[front - job.room.outline.bounds.front] else panic("this row's seats were counted")
 }
