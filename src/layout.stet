@@ -1,5 +1,5 @@
 // Tries row spacings and offsets, under each entry of any `way_out` table, and keeps the layout
-// with the most seats, then the fewest singles (one-seat sections), and then the simplest parts.
+// with the most seats, then the fewest singles (one-seat sections), and then the least work.
 part layout_cache, layout_rules, proofs/layout
 
 import ./catalogue { Catalogue, Choice, Demand, Rank }
@@ -15,7 +15,7 @@ pub data Layout {
   grid: Grid,
   pews: List<Pew>,  // row by row from the front, and left to right
   catalogue: Catalogue,
-  parts: Rank,
+  catalogue_rank: Rank,
 }
 
 // Returns none if no grid is left with a pew.
@@ -44,8 +44,8 @@ pub fn best(job: Job) -> Layout? {
 // Lower is better. Up to the last, these are in the order that `best_under` goes by.
 fn Layout.rank(self, job: Job) -> (Int, Int, Rank, Int, Int, Int) {
   seats = @pews.sum(pew => pew.seats)
-  singles = @pews.sum(pew => catalogue.singles_needed(pew.seats, job.max_section_seats()))
-  (-seats, singles, @parts, -@grid.spacing, @grid.first, -(@entry?.legroom else 0))
+  singles = total_singles(@pews, job)
+  (-seats, singles, @catalogue_rank, -@grid.spacing, @grid.first, -(@entry?.legroom else 0))
 }
 
 fn best_under(job: Job, entry: Entry?) -> Layout? {
@@ -69,7 +69,7 @@ fn best_under(job: Job, entry: Entry?) -> Layout? {
     pews += fill_row(front, job, entry)
   }
 
-  Layout { entry, grid, pews, catalogue: choice.catalogue, parts: choice.rank }
+  Layout { entry, grid, pews, catalogue: choice.catalogue, catalogue_rank: choice.rank }
 }
 
 // The seats that the job would have with no `way_out` table.
@@ -86,6 +86,11 @@ fn fill_row(front: Int, job: Job, entry: Entry?) -> List<Pew> {
   limits = entry else return rows.fill(job.room, job.design, front)
   room = job.room_under(entry)
   runs.cut_row(rows.fill(room, job.design, front), limits, job.design, room)
+}
+
+// The claims use `singles_for`, and don't share this.
+fn total_singles(pews: [Pew], job: Job) -> Int {
+  pews.sum(pew => catalogue.singles_needed(pew.seats, job.max_section_seats()))
 }
 
 fn first_front(job: Job) -> Int {

@@ -29,7 +29,7 @@ fn RowCache.seats_in_row(edit self, job: Job, front: Int) -> Int {
 
   pews = fill_row(front, job, @entry)
   seats = pews.sum(pew => pew.seats)
-  singles = pews.sum(pew => catalogue.singles_needed(pew.seats, job.max_section_seats()))
+  singles = total_singles(pews, job)
   @rows[at] = RowSummary { seats, singles, pew_sizes: pews.map(pew => pew.seats) }
   seats
 }
