@@ -1,13 +1,22 @@
 # Church Pew Layout
 
-Fits rows of pews around a church's aisles and pillars, and divides them into at most three sizes
-of section that fit through the door. It prints a floor plan, a seat count, a workshop list, and
-each pew's place, sections and supports.
+This command helps a pew maker to quote for a church. You give it a *survey*, which is a JSON file
+that describes the floor, the pews and the clearances that local rules require. It fits rows of pews
+around the aisles and pillars, and divides them into at most three sizes of section that fit through
+the door. It prints a floor plan, a seat count, a workshop list, and each pew's place, sections and
+supports.
+
+Before you quote from a plan, read its [limits](#limits), and
+[what's proved and what's only tested](#whats-proved-checked-and-tested).
+
+## Running it
+
+You need the Stet toolchain. From this folder, build the program and run it on the sample chapel:
 
     stet build
     tmp/main examples/chapel.json
 
-That report begins:
+It prints this, and then a list of the 22 pews:
 
 ```text
 FLOOR PLAN
@@ -57,33 +66,51 @@ Make  Part
   22  right end
 ```
 
-Pass `-` to read standard input. The exit code is 1 if no pew fits or none has a way out, 2 if the
-survey can't be read or is wrong, and 3 if the output was lost. A closed pipe, as after `| head`,
-ends it with 141.
+The warning names each pew by its row and its place from the left, so 6.4 is the fourth pew in the
+sixth row. A *path* goes straight along a row's legroom, which is the clear floor in front of it.
+
+To read the survey from standard input, pass `-` in place of the file. The exit code is 0 if a plan
+was printed, 1 if no pew fits or none has a way out, 2 if the survey can't be read or is wrong, and
+3 if the output was lost. A closed pipe, as after `| head`, ends it with 141.
 
 ## The survey
 
 Start from a copy of [examples/chapel.json](examples/chapel.json). Lengths are whole millimetres.
 A point is `[x, y]`, with x to the right and y toward the back. Rows run along x and face the front.
 
-| Field | What it holds |
-|-|-|
-| `outline` | The floor's corners, in order around the room |
-| `aisles` | A list of areas. One is refused if the whole of it, as drawn, fits between two parallel lines that are less than 450 mm apart, in any direction |
-| `exits` | A list of doorways, each `{"line": [point, point]}`. Its clearance is measured from that line, so draw it on the wall's inner face, or inside the room for a screen or a porch. It's refused if its ends are less than 200 mm apart, or if either is outside the room by more than 25 mm, in a straight line to the outline |
-| `wheelchair_spaces` | A list of rectangles. One is refused if either side is under 750 mm, if it overlaps an aisle, or if it's nearer to an exit than the `exit` clearance. It may touch an aisle, or stand exactly at the clearance |
-| `pillars`, `obstacles` | Optional lists of areas. An obstacle is anything else in the way, such as the chancel |
-| `clearances` | The `legroom` in front of a pew, and its least distance from a `wall`, `pillar`, `obstacle`, `exit` and `wheelchair_space`. All six are needed |
-| `pew` | `seat_width`, `depth`, each end's `end_width`, the `max_span` between supports, and the `min_seats` in a pew (default 2) |
-| `row_spacing` | The `min` and `max` from one row's front to the next, and the `step` between the spacings and offsets to try (default 10) |
-| `sections` | The delivery limit, `max_length`, and a `setup_cost` (default 10): another size is used only if it's needed, avoids a one-seat section, or saves more than that many sections. An `overlength` (default 0) makes every section long. See [Cutting on site](#cutting-on-site) |
-| `way_out` | An optional table of the seats that a run may have, by its legroom. See [The way out](#the-way-out) |
+- **`outline`** lists the floor's corners, in order around the room.
+- **`aisles`** is a list of areas. An aisle is refused if the whole of it, as drawn, fits between
+  two parallel lines that are less than 450 mm apart, in any direction.
+- **`exits`** is a list of doorways, each written `{"line": [point, point]}`. A doorway's clearance
+  is measured from that line, so draw it on the wall's inner face, or inside the room for a screen
+  or a porch. It's refused if its ends are less than 200 mm apart, or if either is outside the room
+  by more than 25 mm, in a straight line to the outline.
+- **`wheelchair_spaces`** is a list of rectangles. A space is refused if either side is under
+  750 mm, if it overlaps an aisle, or if it's nearer to an exit than the `exit` clearance. It may
+  touch an aisle, or stand exactly at the clearance.
+- **`pillars`** and **`obstacles`** are optional lists of areas. An obstacle is anything else that
+  takes up floor, such as the chancel.
+- **`clearances`** gives the `legroom` in front of a pew, and its least distance from a `wall`,
+  `pillar`, `obstacle`, `exit` and `wheelchair_space`. All six are needed.
+- **`pew`** gives the `seat_width`, the `depth`, each end's `end_width`, the `max_span` between
+  supports, and the `min_seats` in a pew, which is 2 by default.
+- **`row_spacing`** gives the `min` and `max` distance from one row's front to the next. The program
+  tries each spacing, and each *offset*, which is how far back the first row is moved. Both go up by
+  `step`, which is 10 by default.
+- **`sections`** gives the delivery limit, `max_length`, and a `setup_cost`, which is 10 by default.
+  Another size is used only if it's needed, avoids a one-seat section, or saves more than that many
+  sections. An optional `overlength` makes every section long, for
+  [cutting on site](#cutting-on-site).
+- **`way_out`** is an optional table that limits the seats on one path to an aisle, by legroom.
+  [The way out](#the-way-out) describes it.
 
 An area is `{"rectangle": [corner, opposite corner]}`, `{"circle": {"at": point, "diameter": 600}}`
 or `{"polygon": [point, point, point, …]}`.
 
-Draw an aisle to every exit and wheelchair space. Nothing else keeps pews from shutting them
-off, and it's only checked with `way_out`.
+Draw an aisle to every exit and wheelchair space. Nothing else keeps pews from shutting them off,
+and it's only checked with `way_out`.
+
+## How a layout is chosen
 
 The layout with the most seats wins. Next comes the fewest one-seat sections in the whole plan,
 whatever `setup_cost` is. Then the one that's least work to make wins, counting one for each section
@@ -93,8 +120,9 @@ a one-seat section comes last.
 ## Cutting on site
 
 Old floors are never true, so sections can be made a little long, and cut to fit in the church. Give
-`sections` an `overlength` of 0 to 300 mm. It's added once to every section, even one that's a whole
-pew, and not to ends or supports. With 40, the workshop list has lines like these:
+`sections` an `overlength` of 0 to 300 mm. The default is 0. It's added once to every section, even
+one that's a whole pew, and not to ends or supports. With 40, the workshop list has lines like
+these:
 
        8  3-seat section, 1540 mm long, cut to 1500 on site, supported at 750
       12  2-seat section, 1040 mm long, cut to 1000 on site
@@ -108,8 +136,8 @@ from shorter ones. A survey is refused if one seat and the overlength exceed `ma
 
 ## The way out
 
-Local rules limit the seats that share a path to an aisle, and allow more where there's more legroom.
-To count only seats that keep those rules, add their table to the survey:
+Local rules limit the seats that share a path to an aisle, and allow more where there's more
+legroom. To count only seats that keep those rules, add their table to the survey:
 
 ```json
 "way_out": [{"legroom": 350, "one_aisle": 9, "two_aisles": 18},
@@ -132,7 +160,7 @@ overlaps an aisle, or does when it's carried straight on along the row, before a
 |-|-|
 | None | Nothing |
 | One | At most `one_aisle` seats. They come off the pew that's farthest from that end |
-| Two | At most `two_aisles` seats. Each comes off the pew that's then longest, the leftmost if equal |
+| Two | At most `two_aisles` seats. Each comes off the longest pew, or the leftmost of those |
 
 A pew that falls below `min_seats` goes altogether. Runs are judged once, before any cut, and the
 report shows only what's left. It gains two lines, which for the chapel with that table are:
@@ -146,12 +174,13 @@ Two things *meet* if they overlap, or are at most 25 mm apart in a straight line
 survey is refused if an aisle meets no doorway's line, itself or through a chain of aisles that
 meet, if an exit or a wheelchair space meets no aisle, or if no entry fits any spacing that's tried.
 
-### Getting through
+### Ways through the aisles
 
-A *way* is a route along which a circle can slide until it passes through a doorway's line, and its
-width is the circle's diameter. It keeps to the aisles, inside the room, and off pillars and
-obstacles. Gaps of up to 25 mm are bridged, if nothing stands in them. The width counts everywhere,
-including where aisles join and at the doorway.
+A path only takes people from a pew to an aisle. From there they need a *way*. A way is a route
+along which a circle can slide until it passes through a doorway's line, and its width is the
+circle's diameter. It keeps to the aisles, inside the room, and off pillars and obstacles. Gaps of
+up to 25 mm are bridged, if nothing stands in them. The width counts everywhere, including where
+aisles join and at the doorway.
 
 **The limit is 600 mm.** It's measured in steps of 50 mm, so a way that's close to it may or may not
 count. One of 700 mm always does, and one under 590 mm never does.
@@ -169,8 +198,8 @@ A doorway that's too narrow to be a way out, or only touches an aisle, isn't its
 The program doesn't know the local minimum widths, so those are the estimator's to judge. It also
 has these limits:
 
-- **A doorway inside the room counts as a way out,** whatever is beyond it. Only a doorway's ends are
-  measured against the outline, so the line between them may leave the room.
+- **A doorway inside the room counts as a way out,** whatever is beyond it. Only a doorway's ends
+  are measured against the outline, so the line between them may leave the room.
 - **Without `way_out`, a survey may have no exit.** A plan is still printed, and no door is kept
   clear.
 - **A pillar outside the room is accepted if its clearance reaches in.** So a mistyped pillar can go
@@ -178,10 +207,12 @@ has these limits:
 - **A large `way_out` table at 1 mm steps is slow.** Twelve entries take over twelve times as long
   as none, which can be minutes in a cathedral with curved walls. The default `step` of 10 mm is
   much quicker.
-- **A part of an aisle that's too narrow for the 750 mm circle needs no way of its own.** So a screen
-  across a 700 mm aisle isn't refused, and the seats behind it are counted.
+- **A part of an aisle that's too narrow for the 750 mm circle needs no way of its own.** So a
+  screen across a 700 mm aisle isn't refused, and the seats behind it are counted.
 
 ## What's proved, checked and tested
+
+A proved statement holds for every input. A tested one has been tried on many, but not on all.
 
 **Proved,** for every survey that's accepted:
 - Once the JSON is decoded, the outline, features, clearances and other numbers are kept as given.
@@ -224,17 +255,17 @@ It's proved that a plan which passes this check keeps those rules. For the last 
 trusts the program to tell where an aisle is in a row's legroom, and where a blockage parts two
 runs. If a plan didn't pass, the command would stop with a panic and print no plan.
 
-**Only tested:**
-- That a valid survey is accepted, that one that's wrong in any other way is refused, and the
-  defaults. That includes an aisle that's under 450 mm wide.
-- Which aisles and wheelchair spaces have a way. The tests pinch a way to known widths at any angle,
-  and compare small, cluttered rooms with a slow search on a grid.
-- Where the offsets begin, and that the rows stand at the printed spacing.
-- Finding the aisles and blockages that part runs, which seats come off a run, and where a pew
-  stands in its gap.
-- That no other sizes are less work, how ties are broken, and the order of a pew's sections.
-- That the command doesn't panic: the search always finds sizes, and its plans pass the check.
-- The warning about pews with no path, the printed text and drawing, and the exit codes.
+**Only tested,** with no proof:
+- A valid survey is accepted, with the defaults given above. One that's wrong in any other respect
+  is refused for its first fault, and that includes an aisle that's under 450 mm wide.
+- The search for ways finds which aisles and wheelchair spaces have one. The tests pinch a way to
+  known widths at any angle, and compare small, cluttered rooms with a slow search on a grid.
+- The offsets begin at the right place, and the rows stand at the printed spacing.
+- The aisles and blockages that part runs are found, the right seats come off a run, and each pew
+  stands at the right place in its gap.
+- No other sizes are less work, ties are broken as NOTES.md says, and a pew's sections are in order.
+- The command doesn't panic, since the search always finds sizes, and its plans pass the check.
+- The warning about pews with no path, the printed text and drawing, and the exit codes are right.
 
 The broadest tests give the command random surveys as text, with and without `way_out` and an
 overlength, and read its report back. They measure the printed pews against the survey's own
@@ -243,3 +274,17 @@ own geometry. Those rooms have six walls, coarse steps and at most ten features,
 with a table. The drawings of those without one are measured too, and trimming is also tried in
 rooms of up to sixteen walls. Scripts in test/ try a cathedral, the largest room and the largest
 table, at 1 mm steps, and the ways along 100 km of aisles.
+
+## Changing it
+
+[NOTES.md](NOTES.md) has the rules that must always hold, and the finer ones that this page leaves
+out. These commands run the proofs, and then the tests and scripts:
+
+    stet prove --thorough
+    stet test --thorough --scripts
+
+src/main.stet calls `survey` to read the file, `plan` to make and check a plan, and `report` to
+print it. The search is in `layout`, which fills each row with `rows`, cuts it with `runs`, and
+chooses the sizes with `catalogue`. A file whose name ends in `_rules` has the terms that its
+module's claims use. Those, the slow models and the tape measure in measure.tests may look like
+copies of the code, but they're kept separate so that one slip can't change both.
